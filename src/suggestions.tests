@@ -1,0 +1,50 @@
+import ./commission { Adjustment }
+import ./samples { commission_of }
+
+fn wordings(job: Commission) -> List<Text> {
+  suggest(job).lines.map(line => line.places.map(place => place.word().title()).join(" "))
+}
+
+test "it finds the alternative that makes the year" {
+  job = commission_of(857, ["şehr: şın he re / beldetün: be lam dal te", "tayyibetün: tı ye be te"])
+  expect wordings(job) == ["beldetün tayyibetün"]
+  expect suggest(job).lines[0].verdict() == :exact
+}
+
+test "a line that's already exact comes first" {
+  expect wordings(commission_of(3, ["elif / be", "be / elif"])) == ["elif be", "be elif"]
+}
+
+test "a locked word stays, even if that's why nothing is exact" {
+  expect wordings(commission_of(4, ["!elif / be", "be / cim"])) == ["elif cim"]
+  expect suggest(commission_of(4, ["!elif / be", "be"])).lines.map(line => line.verdict())
+    == [:short(1)]
+}
+
+test "the stated adjustment is counted, and kept" {
+  var job = commission_of(10, ["ye / ze / ye cim"])
+  job.adjustment = Adjustment { amount: 3 }
+  expect wordings(job) == ["ze"] and suggest(job).lines[0].adjustment == job.adjustment
+  job.adjustment = Adjustment { amount: -3 }
+  expect wordings(job) == ["ye-cim"]
+}
+
+test "a word with an unknown letter is left out, and can be replaced" {
+  job = commission_of(3, ["cim hemze / elif be / hemze cim"])
+  expect wordings(job) == ["elif-be"] and suggest(job).left_out == 2
+}
+
+test "it says what stops a search" {
+  expect suggest(commission_of(3, [])) fails Obstacle.no_words
+  expect suggest(commission_of(none, ["cim"])) fails Obstacle.no_year
+  expect suggest(commission_of(3, ["cim", "hemze"])) fails Obstacle.uncountable(1)
+  expect suggest(commission_of(3, ["!hemze / cim"])) fails Obstacle.uncountable(0)
+}
+
+test "it says whether there are more lines than it lists" {
+  ten_ways = List.filled(10, "be").join("/")
+  all = suggest(commission_of(4, [ten_ways, ten_ways]))
+  expect all.lines.size == 100 and not all.has_more
+  cut = suggest(commission_of(4, [ten_ways, "{ten_ways}/pe"]))
+  expect cut.lines.size == 100 and cut.has_more
+}
