@@ -18,9 +18,38 @@ pub type Found = exact(List<Picks>) | nearest(List<Picks>)
 // The sums that some slots can make, each with the fewest changes that make it.
 type Sums = Map<Int, Int>
 
+pub spec fn fits(slots: [Slot], picks: [Candidate]) -> Bool {
+  picks.size == slots.size and every at, pick in picks { slots[at].has(pick) }
+}
+
+pub spec fn total_of(picks: [Candidate]) -> Int { picks.sum(pick => pick.value) }
+
 // Returns at most `limit` ways to make the goal, starting with those that change least.
 pub fn find(slots: [Slot], goal: Int, limit: Size) -> Found {
+  require limit > 0
+
+  claim if result is :exact(ways) {
+    ways.size > 0 and every way in ways { fits(slots, way) and total_of(way) == goal }
+  }
+
+  claim if result is :nearest(ways) {
+    every way in ways { fits(slots, way) }
+  }
+
+  // It settles for a miss only if no combination makes the goal.
+  claim if result is :nearest(_) {
+    every picks: Picks {
+      if fits(slots, picks) { total_of(picks) != goal }
+    }
+  }
+
   sums = sums_from_each_slot(slots, goal)
+  prove every picks: Picks {
+    if fits(slots, picks) and total_of(picks) == goal { sums[0].has(goal) }
+  } by {
+    misses_no_sum(sums, slots, goal, picks, 0)
+  }
+
   if sums[0].has(goal) { return :exact(ways_to_make(slots, sums, goal, limit)) }
 
   var misses = List<Picks>()
@@ -33,26 +62,51 @@ pub fn find(slots: [Slot], goal: Int, limit: Size) -> Found {
 
 // Item `at` of the result has the sums of `slots[at..]`.
 fn sums_from_each_slot(slots: [Slot], goal: Int) -> List<Sums> {
+  claim are_sums(result, slots, goal)
+
   var sums = List.filled(slots.size + 1, Sums())
   sums[slots.size][0] = 0
-  for at in reverse 0..slots.size { sums[at] = add_slot(slots[at], sums[at + 1], goal) }
+  for at in reverse 0..slots.size {
+    invariant sums.size == slots.size + 1 and is_only_zero(sums[slots.size])
+    invariant every done in at..slots.size {
+      follows(sums[done], slots[done], sums[done + 1], goal)
+    }
+
+    sums[at] = add_slot(slots[at], sums[at + 1], goal)
+  }
+
   sums
 }
 
 fn add_slot(slot: Slot, later: Sums, goal: Int) -> Sums {
+  claim follows(result, slot, later, goal)
+
   var sums = Sums()
-  for candidate in slot {
-    for sum, later_changes in later {
-      changes = later_changes + candidate.cost()
-      edit fewest = sums.get_or_insert(sum + candidate.value, changes)
-      fewest = min(fewest, changes)
+  for at, candidate in slot {
+    invariant invents_none(sums, slot, later)
+    invariant every done in slot[..at] {
+      every sum, _ in later { sums.has(sum + done.value) }
     }
+
+    add_candidate(edit sums, candidate, later)
   }
 
   // No value is negative, so of the sums past the goal only the least can be part of a near miss.
   ceiling = least_above(sums, goal) else goal
   sums.retain((sum, _) => sum <= ceiling)
   sums
+}
+
+fn add_candidate(edit sums: Sums, candidate: Candidate, later: Sums) {
+  claim every sum, _ in sums { (old sums).has(sum) or later.has(sum - candidate.value) }
+  claim every sum, _ in old sums { sums.has(sum) }
+  claim every sum, _ in later { sums.has(sum + candidate.value) }
+
+  for sum, later_changes in later {
+    changes = later_changes + candidate.cost()
+    edit fewest = sums.get_or_insert(sum + candidate.value, changes)
+    fewest = min(fewest, changes)
+  }
 }
 
 fn least_above(sums: Sums, goal: Int) -> Int? { sums.keys().filter(sum => sum > goal).min() }
@@ -68,8 +122,15 @@ data Partial { picks: Picks, rest: Int, changes: Int, fewest: Int }
 // Since each `fewest` is exact, the best `limit` ways all begin with one of the best `limit`
 // starts.
 fn ways_to_make(slots: [Slot], sums: [Sums], total: Int, limit: Size) -> List<Picks> {
+  proved require leads_to_zero(sums, slots) and sums[0].has(total) and limit > 0
+  claim result.size > 0
+  claim every way in result { fits(slots, way) and total_of(way) == total }
+
   var partials: List<Partial> = [Partial { picks: [], rest: total, changes: 0, fewest: 0 }]
   for at, slot in slots {
+    invariant partials.size > 0
+    invariant every partial in partials { is_on_course(partial, slots[..at], sums[at], total) }
+
     partials = extend_all(partials, slot, sums[at + 1])
     partials.sort_by(partial => partial.fewest)
     partials.truncate(limit)
@@ -80,6 +141,21 @@ fn ways_to_make(slots: [Slot], sums: [Sums], total: Int, limit: Size) -> List<Pi
 
 // Extends each partial by each candidate that leaves a sum which the later slots can make.
 fn extend_all(partials: [Partial], slot: Slot, later: Sums) -> List<Partial> {
+  claim every longer in result {
+    later.has(longer.rest) and any partial in partials {
+      any candidate in slot {
+        longer.picks == partial.picks + [candidate]
+          and longer.rest == partial.rest - candidate.value
+      }
+    }
+  }
+
+  claim every partial in partials {
+    every candidate in slot {
+      if later.has(partial.rest - candidate.value) { result.size > 0 }
+    }
+  }
+
   var extended = List<Partial>()
   for partial in partials {
     for candidate in slot {
@@ -92,4 +168,54 @@ fn extend_all(partials: [Partial], slot: Slot, later: Sums) -> List<Partial> {
   }
 
   extended
+}
+
+// The rest of this file is for the proofs.
+
+spec fn is_only_zero(sums: Sums) -> Bool {
+  sums.has(0) and every sum, _ in sums { sum == 0 }
+}
+
+// Each of the sums can be made from a candidate and a later sum.
+spec fn invents_none(sums: Sums, slot: [Candidate], later: Sums) -> Bool {
+  every sum, _ in sums {
+    any candidate in slot { later.has(sum - candidate.value) }
+  }
+}
+
+spec fn follows(sums: Sums, slot: [Candidate], later: Sums, goal: Int) -> Bool {
+  invents_none(sums, slot, later) and every candidate in slot {
+    every sum, _ in later {
+      sum + candidate.value > goal or sums.has(sum + candidate.value)
+    }
+  }
+}
+
+spec fn leads_to_zero(sums: [Sums], slots: [Slot]) -> Bool {
+  sums.size == slots.size + 1
+    and is_only_zero(sums[slots.size])
+    and every at in 0..slots.size { invents_none(sums[at], slots[at], sums[at + 1]) }
+}
+
+spec fn are_sums(sums: [Sums], slots: [Slot], goal: Int) -> Bool {
+  leads_to_zero(sums, slots)
+    and every at in 0..slots.size { follows(sums[at], slots[at], sums[at + 1], goal) }
+}
+
+spec fn is_on_course(partial: Partial, done: [Slot], later: Sums, total: Int) -> Bool {
+  fits(done, partial.picks)
+    and total_of(partial.picks) + partial.rest == total
+    and later.has(partial.rest)
+}
+
+proof fn misses_no_sum(sums: [Sums], slots: [Slot], goal: Int, picks: [Candidate], at: Int) {
+  require are_sums(sums, slots, goal) and fits(slots, picks) and 0 <= at <= slots.size
+  require total_of(picks[at..]) <= goal
+  claim sums[at].has(total_of(picks[at..]))
+  decreases slots.size - at
+
+  if at < slots.size {
+    prove total_of(picks[at..]) == picks[at].value + total_of(picks[at + 1..])
+    misses_no_sum(sums, slots, goal, picks, at + 1)
+  }
 }

@@ -1,7 +1,7 @@
 // Finds lines that make the year from the calligrapher's own alternatives.
-import ./commission { Commission, Place }
-import ./letters { ValueTable }
-import ./search { Candidate, Picks, Slot }
+import ./commission { Commission, Place, is_countable, is_exact, line_worth }
+import ./letters { ValueTable, knows_all, worth }
+import ./search { Candidate, Picks, Slot, fits, total_of }
 
 // There may be billions of exact lines, so only this many are listed.
 pub const max_listed = 100
@@ -13,10 +13,44 @@ pub data Suggestions { lines: List<Commission>, has_more: Bool, left_out: Size }
 // `uncountable` is a place where every word that may be used has an unknown letter.
 pub type Obstacle = no_words | no_year | uncountable(place: Size)
 
+// The line differs from the commission only in which of its own words each unlocked place uses.
+pub spec fn is_approved(line: Commission, job: Commission) -> Bool {
+  identical(line, Commission { ..job, places: line.places })
+    and line.places.size == job.places.size
+    and every at, place in job.places {
+      line.places[at].words == place.words
+        and line.places[at].is_locked == place.is_locked
+        and (not place.is_locked or line.places[at].chosen == place.chosen)
+    }
+}
+
 pub fn suggest(job: Commission) -> Suggestions {
+  claim if succeeds {
+    every line in result.lines {
+      is_approved(line, job) and is_countable(line.values, line.places)
+    }
+  }
+
+  // If any approved line is exact, there are suggestions, and all of them are exact.
+  claim every possible: Commission {
+    if is_approved(possible, job) and is_exact(possible) {
+      succeeds and result.lines.size > 0 and every line in result.lines { is_exact(line) }
+    }
+  }
+
   if job.places.is_empty() { fail Obstacle.no_words }
   year = job.year else fail Obstacle.no_year
   slots = job.places.map(place => candidates(job.values, place))
+  prove are_slots_of(slots, job)
+  prove every possible: Commission {
+    if is_approved(possible, job) and is_exact(possible) {
+      fits(slots, picks_of(slots, possible.places))
+        and total_of(picks_of(slots, possible.places)) == year - job.adjusted_by()
+    }
+  } by {
+    is_searched(slots, job, possible)
+  }
+
   if slots.find_where(slot => slot.is_empty()) is some(at) { fail Obstacle.uncountable(at) }
 
   ways = match search.find(slots, year - job.adjusted_by(), max_listed + 1) {
@@ -31,6 +65,8 @@ pub fn suggest(job: Commission) -> Suggestions {
 }
 
 fn candidates(values: ValueTable, place: Place) -> Slot {
+  claim is_slot_of(result, values, place)
+
   var slot = List<Candidate>()
   for id, word in place.words {
     is_change = id != place.chosen
@@ -43,11 +79,77 @@ fn candidates(values: ValueTable, place: Place) -> Slot {
 }
 
 fn with_picks(job: Commission, picks: Picks) -> Commission {
+  proved require picks.size == job.places.size
+  proved require every at, pick in picks { stands_for(pick, job.values, job.places[at]) }
+  claim is_approved(result, job) and is_countable(result.values, result.places)
+  claim line_worth(result.values, result.places) == total_of(picks)
+
   places = List.filled_by(job.places.size, at => Place { ..job.places[at], chosen: picks[at].id })
+  proof totals_agree(job.values, places, picks)
   Commission { ..job, places }
 }
 
 fn count_left_out(job: Commission) -> Size {
   open_words = job.places.filter(place => not place.is_locked).flat_map(place => place.words)
   open_words.count(word => letters.sum_of(job.values, word.letters) is none)
+}
+
+// The rest of this file is for the proofs.
+
+spec fn may_use(values: ValueTable, place: Place, id: Int) -> Bool {
+  0 <= id < place.words.size
+    and (not place.is_locked or id == place.chosen)
+    and knows_all(values, place.words[id].letters)
+}
+
+spec fn stands_for(candidate: Candidate, values: ValueTable, place: Place) -> Bool {
+  may_use(values, place, candidate.id)
+    and candidate.value == worth(values, place.words[candidate.id].letters)
+}
+
+spec fn is_slot_of(slot: [Candidate], values: ValueTable, place: Place) -> Bool {
+  (every candidate in slot { stands_for(candidate, values, place) })
+    and every id in 0..place.words.size {
+      if may_use(values, place, id) {
+        any candidate in slot { candidate.id == id }
+      }
+    }
+}
+
+spec fn are_slots_of(slots: [Slot], job: Commission) -> Bool {
+  slots.size == job.places.size
+    and every at, slot in slots { is_slot_of(slot, job.values, job.places[at]) }
+}
+
+// The candidates for the words that these places use.
+spec fn picks_of(slots: [Slot], places: [Place]) -> [Candidate] {
+  range_list(0, min(slots.size, places.size)).map(at => pick_of(slots[at], places[at].chosen))
+}
+
+spec fn pick_of(slot: [Candidate], id: Int) -> Candidate {
+  slot.first_where(candidate => candidate.id == id)
+    else Candidate { id: 0, value: 0, is_change: false }
+}
+
+proof fn totals_agree(values: ValueTable, places: [Place], picks: [Candidate]) {
+  require picks.size == places.size
+  require every at, place in places {
+    picks[at].value == worth(values, place.words[place.chosen].letters)
+  }
+
+  claim line_worth(values, places) == total_of(picks)
+}
+
+// Each line that the calligrapher would accept is one of the combinations that the search covers.
+proof fn is_searched(slots: [Slot], job: Commission, line: Commission) {
+  require are_slots_of(slots, job)
+    and is_approved(line, job)
+    and is_countable(line.values, line.places)
+  claim fits(slots, picks_of(slots, line.places))
+  claim total_of(picks_of(slots, line.places)) == line_worth(line.values, line.places)
+
+  spec picks = picks_of(slots, line.places)
+  prove every at, place in line.places { may_use(job.values, job.places[at], place.chosen) }
+  prove every at, place in line.places { slots[at].has(picks[at]) and picks[at].id == place.chosen }
+  totals_agree(line.values, line.places, picks)
 }
