@@ -1,4 +1,12 @@
 // The state of the interface, and what the user can do to it.
-import ./letters { ValueTable }
+import ./commission { Commission }
 
-pub data App { values: ValueTable = letters.customary_table(), letter_row: Size = 0 }
+pub type Page = worksheet | values
+
+pub data App {
+  job: Commission,
+  page: Page = :worksheet,
+  // The selected rows of the worksheet and of the value table.
+  word_row: Size = 0,
+  letter_row: Size = 0,
+}

@@ -1,28 +1,60 @@
 // What the screen shows, and what each key does.
-import extra/term_ui as ui
-import ./app { App }
+part worksheet_view, values_view
 
-const letter_columns = [
-  ui.TableColumn { title: "Letter", width: :fixed(20) },
-  ui.TableColumn { title: "Value", width: :fixed(5), align: :right },
-]
+import extra/term_ui as ui
+import extra/tui { Style }
+import ./app { App }
+import ./commission { Commission }
+import ./letters
+import ./phrases
+import ./wording { Spot }
+
+const muted = Style { dim: true }
+const strong = Style { bold: true }
+const alarming = Style { color: :red, bold: true }
 
 // This runs again after every key, so the state changes only inside a handler.
 pub fn show(edit app: App) {
-  ui.panel("Your value table", height: :fill, () => {
-    entries = app.values.entry_list()
-    app.letter_row = ui.table_list(
-      "letters",
-      letter_columns,
-      entries.size,
-      app.letter_row,
-      (row, column) => {
-        entry = entries[row]
-        if column == 0 { ui.label(entry.key) } else { ui.label("{entry.value}", align: :right) }
-      },
+  heading(app.job)
+  match app.page {
+    :worksheet => worksheet(edit app)
+    :values => value_table(edit app)
+  }
+
+  standing(app.job)
+  if is_typed('q', "quit") { ui.quit() }
+  ui.key_help()
+}
+
+fn is_typed(key: Char, help: Str) -> Bool { ui.is_pressed(:char(key), help: help) }
+
+fn heading(job: Commission) {
+  ui.row(gap: 2, padding: (1, 0), () => {
+    ui.label("Chronogram worksheet", style: strong)
+    ui.label(if job.client.is_empty() { "" } else { "for {job.client}" }, width: :fill)
+    ui.label("Year {phrases.number(job.year)}", style: strong)
+  })
+}
+
+// The line, its total and its verdict, which every page shows.
+fn standing(job: Commission) {
+  ui.column(padding: (1, 0), () => {
+    ui.column(height: :at_most(2), () => ui.text(phrases.line(job), style: Style { italic: true }))
+    ui.label(
+      phrases.adjustment(job.adjustment),
+      style: if job.adjustment is none { muted } else { Style {} },
     )
+    ui.text("Total {phrases.total(job)}   {phrases.verdict(job)}", style: verdict_style(job))
   })
 
-  if ui.is_pressed(:char('q'), help: "quit") { ui.quit() }
-  ui.key_help()
+  ui.separator()
+}
+
+fn verdict_style(job: Commission) -> Style {
+  match job.verdict() {
+    :exact => Style { color: :green, bold: true }
+    :short(_) | :over(_) => Style { color: :yellow, bold: true }
+    :unknown_letters => alarming
+    :no_words | :no_year => strong
+  }
 }

@@ -1,8 +1,54 @@
 // A Session runs the view with no terminal.
+import ./samples { commission_of, conquest }
 
-test "the screen lists the letters and their values" {
-  var app = App {}, session = ui.Session.new((40, 10))
-  session.send_keys("\x1b[B")
-  frame = session.render((edit provider) => with ui.View = edit provider { show(edit app) })
-  expect ui.highlighted_text(frame).words().list() == ["be", "2"]
+const down = "\x1b[B"
+const escape = "\x1b"
+
+type Desk { app: App, session: ui.Session }
+
+fn Desk.new(job: Commission) -> Desk {
+  Desk { app: App { job }, session: ui.Session.new((80, 24)) }
+}
+
+fn Desk.render(edit self) -> tui.Frame {
+  @session.render((edit provider) => with ui.View = edit provider { show(edit @app) })
+}
+
+fn Desk.press(edit self, keys: Str) {
+  @session.send_keys(keys)
+  _ = @render()
+}
+
+fn squeezed(text: Str) -> Text { text.words().list().join(" ") }
+
+// Whether a row of the screen has this text, however its words are spaced.
+fn Desk.shows(edit self, text: Str) -> Bool {
+  @render().text().lines().any(line => squeezed(line).contains(text))
+}
+
+fn Desk.selected(edit self) -> Text { squeezed(ui.highlighted_text(@render())) }
+
+test "the worksheet shows each letter's value and the running total" {
+  var desk = Desk(commission_of(857, [
+    "!beldetün: be lam dal te",
+    "tayyibetün: tı ye be te / hoş: hı vav şın",
+  ]))
+  expect desk.shows("1 locked ● beldetün be 2 + lam 30 + dal 4 + te 400 436 436")
+  expect desk.shows("2 ● tayyibetün tı 9 + ye 10 + be 2 + te 400 421 857")
+  expect desk.shows("○ hoş hı 600 + vav 6 + şın 300 906 │")
+  expect desk.shows("Total 857 Exact")
+}
+
+test "there's no running total from an unknown letter on" {
+  var desk = Desk(commission_of(5, ["be", "hemze", "cim"]))
+  expect desk.shows("be 2 2 2") and desk.shows("hemze ? ? ?") and desk.shows("cim 3 3 ?")
+  expect desk.shows("Total ? No total, since the table has no value for hemze")
+}
+
+test "v shows the value table, and Escape goes back" {
+  var desk = Desk(conquest())
+  desk.press("v{down}")
+  expect desk.selected() == "be 2"
+  desk.press(escape)
+  expect desk.shows("Wording")
 }

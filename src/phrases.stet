@@ -1,0 +1,55 @@
+// How a commission is put into words. The screen and the proof sheet both use these, so that
+// neither can show a total or a verdict without its adjustment.
+import ./commission { Adjustment, Commission, Word }
+import ./letters { ValueTable }
+
+pub fn line(job: Commission) -> Text { job.places.map(place => place.word().title()).join(" ") }
+
+// A number that isn't known is shown as a question mark.
+pub fn number(value: Int?) -> Text {
+  if value is some(known) { "{known}" } else { "?" }
+}
+
+// For example, "be 2 + lam 30 + hemze ?".
+pub fn spelling(values: ValueTable, word: Word) -> Text {
+  word.letters.map(name => "{name} {number(letters.sum_of(values, [name]))}").join(" + ")
+}
+
+// For example, "addition of 3".
+fn kind_and_size(stated: Adjustment) -> Text {
+  if stated.amount > 0 { "addition of {stated.amount}" } else { "subtraction of {-stated.amount}" }
+}
+
+// For example, "Stated addition of 3: üçler geldi".
+pub fn adjustment(stated: Adjustment?) -> Text {
+  some(given) = stated else return "No addition or subtraction"
+  reason = if given.reason.is_empty() { "" } else { ": {given.reason}" }
+  "Stated {kind_and_size(given)}{reason}"
+}
+
+// For example, "857", or with an adjustment "854 + 3 = 857".
+pub fn total(job: Commission) -> Text {
+  letter_total = job.letter_total()
+  stated = job.adjustment else return number(letter_total)
+  sign = if stated.amount > 0 { "+" } else { "-" }
+  adjusted = letter_total.map(sum => sum + stated.amount)
+  "{number(letter_total)} {sign} {stated.amount.abs()} = {number(adjusted)}"
+}
+
+pub fn verdict(job: Commission) -> Text {
+  with_stated = if job.adjustment is some(stated) {
+    ", with a stated {kind_and_size(stated)}"
+  } else {
+    ""
+  }
+
+  match job.verdict() {
+    :no_words => "No words yet"
+    :unknown_letters =>
+      "No total, since the table has no value for {job.unknown_letters().join(", ")}"
+    :no_year => "No year yet"
+    :exact => "Exact{with_stated}"
+    :short(gap) => "Not exact: {gap} short{with_stated}"
+    :over(gap) => "Not exact: {gap} over{with_stated}"
+  }
+}

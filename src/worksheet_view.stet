@@ -1,0 +1,42 @@
+// The main page: each place of the line, with its alternatives and the running total.
+part of view
+
+const word_columns = [
+  ui.TableColumn { title: "Place", width: :fixed(9) },
+  ui.TableColumn { title: "Word", width: :percent(22) },
+  ui.TableColumn { title: "Letters" },
+  ui.TableColumn { title: "Value", width: :fit, align: :right },
+  ui.TableColumn { title: "Running", width: :fit, align: :right },
+]
+
+fn worksheet(edit app: App) {
+  ui.panel("Wording", height: :fill, () => word_list(edit app))
+  if is_typed('v', "value table") { app.page = :values }
+}
+
+fn word_list(edit app: App) {
+  spots = wording.spots(app.job.places)
+  totals = app.job.running_totals()
+  app.word_row = ui.table_list("words", word_columns, spots.size, app.word_row, (row, column) => {
+    word_cell(app.job, totals, spots[row], column)
+  })
+}
+
+fn word_cell(job: Commission, totals: [Int], spot: Spot, column: Size) {
+  place = job.places[spot.place]
+  word = place.words[spot.word]
+  is_chosen = spot.word == place.chosen
+  value = letters.sum_of(job.values, word.letters)
+  style = Style { color: if value is none { :red } else { :usual }, dim: not is_chosen }
+  match column {
+    0 => if spot.word == 0 {
+      ui.label("{spot.place + 1}{if place.is_locked { " locked" } else { "" }}")
+    }
+    1 => ui.text("{if is_chosen { "●" } else { "○" }} {word.title()}", style: style)
+    2 => ui.text(phrases.spelling(job.values, word), style: style)
+    3 => ui.label(phrases.number(value), style: style, align: :right)
+    else => if is_chosen {
+      ui.label(phrases.number(totals.get(spot.place)), style: strong, align: :right)
+    }
+  }
+}
