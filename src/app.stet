@@ -1,5 +1,7 @@
 // The state of the interface, and what the user can do to it.
 import ./commission { Commission }
+import ./form { Form, Purpose }
+import ./wording { Spot }
 
 pub type Page = worksheet | values
 
@@ -9,4 +11,30 @@ pub data App {
   // The selected rows of the worksheet and of the value table.
   word_row: Size = 0,
   letter_row: Size = 0,
+  form: Form? = none,
+}
+
+pub fn App.selected_spot(self) -> Spot? { wording.spots(@job.places).get(@word_row) }
+
+fn App.select(edit self, spot: Spot) {
+  @word_row =
+    wording.spots(@job.places).find(spot) else panic("the selected word isn't in the line")
+}
+
+pub fn App.open_form(edit self, purpose: Purpose) { @form = Form(purpose, @job) }
+
+// A form that's refused stays open, to be corrected.
+pub fn App.submit_form(edit self) {
+  var submitted = @form.take() else return
+  submitted.apply(edit @job) catch refusal {
+    submitted.problem = refusal.message
+    @form = submitted
+    return
+  }
+
+  match submitted.purpose {
+    :new_place(at) => @select(Spot { place: at, word: 0 })
+    :alternative(at) => @select(Spot { place: at, word: @job.places[at].words.size - 1 })
+    :word(_) => {}
+  }
 }

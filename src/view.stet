@@ -1,10 +1,11 @@
 // What the screen shows, and what each key does.
-part worksheet_view, values_view
+part worksheet_view, values_view, form_view
 
 import extra/term_ui as ui
 import extra/tui { Style }
 import ./app { App }
 import ./commission { Commission }
+import ./form { Form, Purpose }
 import ./letters
 import ./phrases
 import ./wording { Spot }
@@ -24,6 +25,7 @@ pub fn show(edit app: App) {
   standing(app.job)
   if is_typed('q', "quit") { ui.quit() }
   ui.key_help()
+  form_dialog(edit app)
 }
 
 fn is_typed(key: Char, help: Str) -> Bool { ui.is_pressed(:char(key), help: help) }

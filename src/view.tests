@@ -52,3 +52,44 @@ test "v shows the value table, and Escape goes back" {
   desk.press(escape)
   expect desk.shows("Wording")
 }
+
+fn Desk.line(self) -> Text { phrases.line(@app.job) }
+
+test "words are typed as named letters, after or before the selected one" {
+  var desk = Desk(commission_of(857, []))
+  expect desk.shows("Press n")
+  desk.press("ntı ye be te\rtayyibetün\r")
+  desk.press("ibe lam dal te\r beldetün \r")
+  expect desk.app.job == conquest() and desk.selected().starts_with("1 ● beldetün")
+  desk.press("nvav\r\r")
+  expect desk.line() == "beldetün vav tayyibetün" and desk.shows("Not exact: 6 over")
+}
+
+test "an alternative is selected when it's added, but doesn't change the line" {
+  var desk = Desk(conquest())
+  desk.press("aşın he re\rşehr\r")
+  expect desk.selected().starts_with("○ şehr") and desk.shows("Total 857 Exact")
+}
+
+test "a word is added up while it's typed, and keys are only text there" {
+  var desk = Desk(conquest())
+  desk.press("nhı re")
+  expect desk.shows("hı 600 + re 200 = 800")
+  desk.press(" q")
+  expect desk.shows("hı 600 + re 200 + q ? = ?") and not desk.session.has_quit()
+  desk.press(escape)
+  expect desk.app.job == conquest() and desk.app.form is none
+}
+
+test "a word with no letters is refused, and the form stays open" {
+  var desk = Desk(conquest())
+  desk.press("n , \rharâb\r")
+  expect desk.shows("A word needs at least one letter.") and desk.shows("Reading harâb")
+  expect desk.app.job == conquest()
+}
+
+test "e edits the selected word" {
+  var desk = Desk(conquest())
+  desk.press("e\x7f\x7fhe\r\x7f\x7f\x7f\r")
+  expect desk.shows("● belde be 2 + lam 30 + dal 4 + he 5 41 41")
+}

@@ -9,9 +9,33 @@ const word_columns = [
   ui.TableColumn { title: "Running", width: :fit, align: :right },
 ]
 
+const introduction = """
+  Press n to enter each word of the line, as named letters.
+  Press a to add another word that you would accept in its place.
+  """
+
 fn worksheet(edit app: App) {
-  ui.panel("Wording", height: :fill, () => word_list(edit app))
+  ui.panel("Wording", height: :fill, () => {
+    if app.job.places.is_empty() {
+      ui.column(padding: (2, 1), () => ui.text(introduction))
+    } else {
+      word_list(edit app)
+    }
+  })
+
+  selected = app.selected_spot()
+  if is_typed('n', "new word") {
+    app.open_form(:new_place(if selected is some(spot) { spot.place + 1 } else { 0 }))
+  }
+
+  if selected is some(spot) { word_keys(edit app, spot) }
   if is_typed('v', "value table") { app.page = :values }
+}
+
+fn word_keys(edit app: App, spot: Spot) {
+  if is_typed('i', "insert before") { app.open_form(:new_place(spot.place)) }
+  if is_typed('a', "alternative") { app.open_form(:alternative(spot.place)) }
+  if is_typed('e', "edit") { app.open_form(:word(spot)) }
 }
 
 fn word_list(edit app: App) {

@@ -1,0 +1,60 @@
+// The dialog that shows a form.
+part of view
+
+// `second` is empty if the form has only one field.
+data Captions { title: Text, first: Str, second: Str = "", hint: Str }
+
+fn captions(purpose: Purpose) -> Captions {
+  match purpose {
+    :new_place(at) => word_captions("New word at place {at + 1}")
+    :alternative(at) => word_captions("Alternative for place {at + 1}")
+    :word(spot) => word_captions("Edit a word at place {spot.place + 1}")
+  }
+}
+
+fn word_captions(take title: Text) -> Captions {
+  hint = "Name the letters with spaces between them, as in: hı re elif be. The reading is optional."
+  Captions { title, first: "Letters", second: "Reading", hint }
+}
+
+fn form_dialog(edit app: App) {
+  edit open = app.form else return
+  words = captions(open.purpose)
+  var is_submitted = false, is_canceled = false
+  ui.dialog("form", words.title, width: :fixed(66), () => {
+    ui.text(words.hint, style: muted)
+    ui.separator()
+    if field(words.first, edit open.first) {
+      if words.second.is_empty() { is_submitted = true } else { ui.focus(words.second) }
+    }
+
+    if not words.second.is_empty() and field(words.second, edit open.second) { is_submitted = true }
+    preview(app.job, open)
+    ui.separator()
+    if not open.problem.is_empty() { ui.text(open.problem, style: alarming) }
+    ui.label("Enter next or done  Tab other field  Esc cancel", style: muted)
+    if ui.is_pressed(:escape) { is_canceled = true }
+  })
+
+  if is_submitted { app.submit_form() }
+  if is_canceled { app.form = none }
+}
+
+// Returns true at Enter.
+fn field(caption: Str, edit value: Text) -> Bool {
+  var is_entered = false
+  ui.row(() => {
+    ui.label(caption, style: strong, width: :fixed(9))
+    is_entered = ui.text_input(caption, edit value)
+  })
+
+  is_entered
+}
+
+// Adds up a word while it's being typed.
+fn preview(job: Commission, open: Form) {
+  word = open.typed_word() catch _ { return }
+  value = letters.sum_of(job.values, word.letters)
+  style = Style { color: if value is none { :red } else { :cyan } }
+  ui.text("{phrases.spelling(job.values, word)} = {phrases.number(value)}", style: style)
+}
