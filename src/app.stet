@@ -1,7 +1,7 @@
 // The state of the interface, and what the user can do to it.
 import ./commission { Commission }
 import ./form { Form, Purpose }
-import ./wording { Spot }
+import ./wording { Locked, Spot }
 
 pub type Page = worksheet | values
 
@@ -12,6 +12,8 @@ pub data App {
   word_row: Size = 0,
   letter_row: Size = 0,
   form: Form? = none,
+  // What came of the last key, if that isn't plain to see.
+  notice: Text = "",
 }
 
 pub fn App.selected_spot(self) -> Spot? { wording.spots(@job.places).get(@word_row) }
@@ -37,4 +39,26 @@ pub fn App.submit_form(edit self) {
     :alternative(at) => @select(Spot { place: at, word: @job.places[at].words.size - 1 })
     :word(_) => {}
   }
+}
+
+pub fn App.edit_word(edit self, spot: Spot) {
+  wording.check_unlocked(@job.places, spot) catch locked { return @explain(locked) }
+  @open_form(:word(spot))
+}
+
+pub fn App.choose_word(edit self, spot: Spot) {
+  wording.choose(edit @job.places, spot) catch locked { @explain(locked) }
+}
+
+pub fn App.remove_word(edit self, spot: Spot) {
+  wording.remove(edit @job.places, spot) catch locked { @explain(locked) }
+}
+
+pub fn App.toggle_lock(edit self, at: Size) {
+  edit place = @job.places[at]
+  place.is_locked = not place.is_locked
+}
+
+fn App.explain(edit self, locked: Locked) {
+  @notice = "Place {locked.place + 1} is locked. Press l to unlock it."
 }

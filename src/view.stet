@@ -16,6 +16,12 @@ const alarming = Style { color: :red, bold: true }
 
 // This runs again after every key, so the state changes only inside a handler.
 pub fn show(edit app: App) {
+  // A notice lasts until the next key, which then goes on to do its usual job.
+  ui.intercept_keys(_ => {
+    app.notice.clear()
+    false
+  })
+
   heading(app.job)
   match app.page {
     :worksheet => worksheet(edit app)
@@ -24,6 +30,10 @@ pub fn show(edit app: App) {
 
   standing(app.job)
   if is_typed('q', "quit") { ui.quit() }
+  if not app.notice.is_empty() {
+    ui.text(app.notice, style: Style { color: :cyan, bold: true })
+  }
+
   ui.key_help()
   form_dialog(edit app)
 }

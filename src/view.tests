@@ -93,3 +93,28 @@ test "e edits the selected word" {
   desk.press("e\x7f\x7fhe\r\x7f\x7f\x7f\r")
   expect desk.shows("● belde be 2 + lam 30 + dal 4 + he 5 41 41")
 }
+
+test "Enter uses an alternative, unless the place is locked" {
+  var desk = Desk(commission_of(3, ["be / cim"]))
+  desk.press("l{down}\r")
+  expect desk.shows("Place 1 is locked.") and desk.line() == "be"
+  desk.press("l\r")
+  expect desk.shows("Total 3 Exact") and not desk.shows("locked")
+}
+
+test "a locked word can't be edited or removed" {
+  job = commission_of(3, ["!be"])
+  var desk = Desk(job)
+  desk.press(each("e", "x"))
+  expect desk.shows("Place 1 is locked.") and desk.app.job == job and desk.app.form is none
+}
+
+test "x removes words until none is left" {
+  var desk = Desk(conquest())
+  desk.press("{down}x")
+  expect desk.line() == "beldetün"
+  desk.press("xx")
+  expect desk.shows("No words yet")
+  desk.press("ncim\r\r")
+  expect desk.line() == "cim"
+}

@@ -35,7 +35,10 @@ fn worksheet(edit app: App) {
 fn word_keys(edit app: App, spot: Spot) {
   if is_typed('i', "insert before") { app.open_form(:new_place(spot.place)) }
   if is_typed('a', "alternative") { app.open_form(:alternative(spot.place)) }
-  if is_typed('e', "edit") { app.open_form(:word(spot)) }
+  if is_typed('e', "edit") { app.edit_word(spot) }
+  if ui.is_pressed(:enter, help: "use") { app.choose_word(spot) }
+  if is_typed('l', "lock") { app.toggle_lock(spot.place) }
+  if is_typed('x', "remove") { app.remove_word(spot) }
 }
 
 fn word_list(edit app: App) {
