@@ -37,7 +37,7 @@ pub fn App.submit_form(edit self) {
   match submitted.purpose {
     :new_place(at) => @select(Spot { place: at, word: 0 })
     :alternative(at) => @select(Spot { place: at, word: @job.places[at].words.size - 1 })
-    :word(_) => {}
+    :word(_) | :year_and_client | :adjustment => {}
   }
 }
 

@@ -1,12 +1,17 @@
 // The small forms in which something is typed, and what each does to the commission.
 import unicode
-import ./commission { Commission, Place, Spelling, Word }
+import ./commission { Adjustment, Amount, Commission, Place, Spelling, Word, Year }
 import ./letters
 import ./wording { Spot }
 
-pub type Purpose = new_place(at: Size) | alternative(place: Size) | word(Spot)
+pub type Purpose =
+  | new_place(at: Size)
+  | alternative(place: Size)
+  | word(Spot)
+  | year_and_client
+  | adjustment
 
-// Every form has two fields at most. `problem` says why it was refused.
+// Every form has two fields. `problem` says why it was refused.
 pub data Form { purpose: Purpose, first: Text = "", second: Text = "", problem: Text = "" }
 
 pub data Refusal { message: Text }
@@ -19,6 +24,16 @@ pub fn Form.new(purpose: Purpose, job: Commission) -> Form {
       word = job.places[spot.place].words[spot.word]
       Form { purpose, first: word.letters.join(" "), second: word.reading }
     }
+    :year_and_client => Form {
+      purpose,
+      first: job.year.map(year => "{year}") else "",
+      second: job.client,
+    }
+    :adjustment => {
+      stated = job.adjustment else return Form { purpose }
+      sign = if stated.amount > 0 { "+" } else { "" }
+      Form { purpose, first: "{sign}{stated.amount}", second: stated.reason }
+    }
   }
 }
 
@@ -29,6 +44,22 @@ pub fn Form.typed_word(self) -> Word {
   Word { reading: unicode.trim(@second), letters: spelling }
 }
 
+fn parse_year(typed: Str) -> Year {
+  if unicode.trim(typed).to_int() is some(number) and Year.of(number) is some(year) { return year }
+  fail Refusal { message: "The year has to be a whole number from 1 to 9999." }
+}
+
+// An empty amount, or 0, means that there's no adjustment.
+fn Form.typed_adjustment(self) -> Adjustment? {
+  typed = unicode.trim(@first)
+  if typed.is_empty() or typed.to_int() == 0 { return none }
+  if typed.to_int() is some(number) and Amount.of(number) is some(amount) {
+    return Adjustment { amount, reason: unicode.trim(@second) }
+  }
+
+  fail Refusal { message: "The amount has to be a whole number from -9999 to +9999." }
+}
+
 pub fn Form.apply(self, edit job: Commission) {
   claim if fails { identical(job, old job) }
 
@@ -36,5 +67,10 @@ pub fn Form.apply(self, edit job: Commission) {
     :new_place(at) => job.places.insert(at, Place { words: [@typed_word()] })
     :alternative(at) => job.places[at].words.push(@typed_word())
     :word(spot) => job.places[spot.place].words[spot.word] = @typed_word()
+    :year_and_client => {
+      job.year = parse_year(@first)
+      job.client = unicode.trim(@second)
+    }
+    :adjustment => job.adjustment = @typed_adjustment()
   }
 }

@@ -1,14 +1,25 @@
 // The dialog that shows a form.
 part of view
 
-// `second` is empty if the form has only one field.
-data Captions { title: Text, first: Str, second: Str = "", hint: Str }
+data Captions { title: Text, first: Str, second: Str, hint: Str }
 
 fn captions(purpose: Purpose) -> Captions {
   match purpose {
     :new_place(at) => word_captions("New word at place {at + 1}")
     :alternative(at) => word_captions("Alternative for place {at + 1}")
     :word(spot) => word_captions("Edit a word at place {spot.place + 1}")
+    :year_and_client => Captions {
+      title: "Year and client",
+      first: "Year",
+      second: "Client",
+      hint: "The year that the line has to come to. The client's name is optional.",
+    }
+    :adjustment => Captions {
+      title: "Stated addition or subtraction",
+      first: "Amount",
+      second: "Reason",
+      hint: "Such as +3 or -7, and how the verse announces it. Leave the amount empty for none.",
+    }
   }
 }
 
@@ -24,12 +35,9 @@ fn form_dialog(edit app: App) {
   ui.dialog("form", words.title, width: :fixed(66), () => {
     ui.text(words.hint, style: muted)
     ui.separator()
-    if field(words.first, edit open.first) {
-      if words.second.is_empty() { is_submitted = true } else { ui.focus(words.second) }
-    }
-
-    if not words.second.is_empty() and field(words.second, edit open.second) { is_submitted = true }
-    preview(app.job, open)
+    if field(words.first, edit open.first) { ui.focus(words.second) }
+    if field(words.second, edit open.second) { is_submitted = true }
+    if open.purpose is :new_place(_) | :alternative(_) | :word(_) { preview(app.job, open) }
     ui.separator()
     if not open.problem.is_empty() { ui.text(open.problem, style: alarming) }
     ui.label("Enter next or done  Tab other field  Esc cancel", style: muted)

@@ -118,3 +118,18 @@ test "x removes words until none is left" {
   desk.press("ncim\r\r")
   expect desk.line() == "cim"
 }
+
+test "y sets the year and the client" {
+  var desk = Desk(Commission { ..conquest(), year: none })
+  desk.press("y857\rAyşe Hanım\r")
+  expect desk.shows("for Ayşe Hanım Year 857") and desk.shows("Total 857 Exact")
+}
+
+test "an adjustment is shown until it's taken away" {
+  var desk = Desk(Commission { ..conquest(), year: 860 })
+  desk.press("+3\rüçler geldi\r")
+  expect desk.shows("Stated addition of 3: üçler geldi")
+  expect desk.shows("Total 857 + 3 = 860 Exact, with a stated addition of 3")
+  desk.press("+\x7f\x7f\r\r")
+  expect desk.shows("No addition or subtraction") and desk.shows("Total 857 Not exact: 3 short")
+}

@@ -10,6 +10,7 @@ const word_columns = [
 ]
 
 const introduction = """
+  Press y to enter the year.
   Press n to enter each word of the line, as named letters.
   Press a to add another word that you would accept in its place.
   """
@@ -29,6 +30,8 @@ fn worksheet(edit app: App) {
   }
 
   if selected is some(spot) { word_keys(edit app, spot) }
+  if is_typed('y', "year, client") { app.open_form(:year_and_client) }
+  if is_typed('+', "adjustment") { app.open_form(:adjustment) }
   if is_typed('v', "value table") { app.page = :values }
 }
 

@@ -1,0 +1,34 @@
+import ./samples { conquest }
+
+// Returns the commission after a form with this in its first field.
+fn after(purpose: Purpose, first: Str, second: Str = "") -> Commission {
+  var job = conquest()
+  Form { purpose, first, second }.apply(edit job)
+  job
+}
+
+test "a year is a whole number in range" {
+  expect after(:year_and_client, " 1 ").year == 1 and after(:year_and_client, "9999").year == 9999
+  typed = each("", "0", "-857", "857.0", "857,5", "10000", "99999999999999999999", "abc")
+  expect after(:year_and_client, typed) fails Refusal { .. }
+}
+
+test "an amount is a whole number with or without a sign, and 0 is none" {
+  expect after(:adjustment, each("3", "+3")).adjusted_by() == 3
+  expect after(:adjustment, "-9999").adjusted_by() == -9999
+  expect after(:adjustment, each("", "0", "-0"), "a reason").adjustment is none
+  expect after(:adjustment, each("1.5", "10000", "-10000", "+", "üç")) fails Refusal { .. }
+}
+
+test "a form that's submitted as it opened changes nothing" (amount: Amount) {
+  job = Commission {
+    ..conquest(),
+    client: "Ayşe",
+    adjustment: Adjustment { amount, reason: "üçler" },
+  }
+
+  var same = copy job
+  purposes: List<Purpose> = [:year_and_client, :adjustment, :word(Spot { place: 1, word: 0 })]
+  for purpose in purposes { Form(purpose, job).apply(edit same) }
+  expect same == job
+}
