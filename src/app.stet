@@ -37,7 +37,8 @@ pub fn App.submit_form(edit self) {
   match submitted.purpose {
     :new_place(at) => @select(Spot { place: at, word: 0 })
     :alternative(at) => @select(Spot { place: at, word: @job.places[at].words.size - 1 })
-    :word(_) | :year_and_client | :adjustment => {}
+    :new_letter => @letter_row = @job.values.size - 1
+    :word(_) | :year_and_client | :adjustment | :letter(_) => {}
   }
 }
 
@@ -58,6 +59,8 @@ pub fn App.toggle_lock(edit self, at: Size) {
   edit place = @job.places[at]
   place.is_locked = not place.is_locked
 }
+
+pub fn App.remove_letter(edit self, name: Str) { @job.values.retain((other, _) => other != name) }
 
 fn App.explain(edit self, locked: Locked) {
   @notice = "Place {locked.place + 1} is locked. Press l to unlock it."

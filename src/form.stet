@@ -1,7 +1,7 @@
 // The small forms in which something is typed, and what each does to the commission.
 import unicode
 import ./commission { Adjustment, Amount, Commission, Place, Spelling, Word, Year }
-import ./letters
+import ./letters { Name, Value, ValueTable }
 import ./wording { Spot }
 
 pub type Purpose =
@@ -10,6 +10,8 @@ pub type Purpose =
   | word(Spot)
   | year_and_client
   | adjustment
+  | new_letter
+  | letter(Name)
 
 // Every form has two fields. `problem` says why it was refused.
 pub data Form { purpose: Purpose, first: Text = "", second: Text = "", problem: Text = "" }
@@ -34,6 +36,9 @@ pub fn Form.new(purpose: Purpose, job: Commission) -> Form {
       sign = if stated.amount > 0 { "+" } else { "" }
       Form { purpose, first: "{sign}{stated.amount}", second: stated.reason }
     }
+    // Only the name is offered. The value always has to be typed.
+    :new_letter => Form { purpose, first: job.unknown_letters().first() else "" }
+    :letter(name) => Form { purpose, first: name, second: "{job.values[name]}" }
   }
 }
 
@@ -60,6 +65,20 @@ fn Form.typed_adjustment(self) -> Adjustment? {
   fail Refusal { message: "The amount has to be a whole number from -9999 to +9999." }
 }
 
+// The name can't be another letter's, since that one's value would be lost.
+fn Form.typed_letter(self, values: ValueTable) -> (Name, Value) {
+  [name] = letters.parse_names(@first) else fail Refusal { message: "A letter's name is one word." }
+  if values.has(name) and @purpose != :letter(name) {
+    fail Refusal { message: "The table already has {name}." }
+  }
+
+  if unicode.trim(@second).to_int() is some(number) and Value.of(number) is some(value) {
+    return (name, value)
+  }
+
+  fail Refusal { message: "The value has to be a whole number from 0 to 9999." }
+}
+
 pub fn Form.apply(self, edit job: Commission) {
   claim if fails { identical(job, old job) }
 
@@ -72,5 +91,17 @@ pub fn Form.apply(self, edit job: Commission) {
       job.client = unicode.trim(@second)
     }
     :adjustment => job.adjustment = @typed_adjustment()
+    :new_letter => {
+      (name, value) = @typed_letter(job.values)
+      job.values[name] = value
+    }
+    :letter(old_name) => {
+      entry = @typed_letter(job.values)
+      job.values = Map.of_pairs(job.values.map((name, value) => if name == old_name {
+        entry
+      } else {
+        (name, value)
+      }))
+    }
   }
 }

@@ -32,3 +32,15 @@ test "a form that's submitted as it opened changes nothing" (amount: Amount) {
   for purpose in purposes { Form(purpose, job).apply(edit same) }
   expect same == job
 }
+
+test "a letter needs one new name and a whole value" {
+  expect after(:new_letter, "Hemze", "0").values.get("hemze") == 0
+  expect after(:new_letter, "hemze", each("", "-1", "1.5", "10000")) fails Refusal { .. }
+  expect after(:new_letter, each("", "sağır kef", "ELİF"), "1") fails Refusal { .. }
+}
+
+test "a letter that's renamed keeps its row, and can't replace another" {
+  renamed = after(:letter("be"), "ba", "2")
+  expect renamed.values.keys()[..3] == ["elif", "ba", "cim"] and renamed.unknown_letters() == ["be"]
+  expect after(:letter("be"), "cim", "2") fails Refusal { message: "The table already has cim." }
+}

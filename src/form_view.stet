@@ -1,7 +1,7 @@
 // The dialog that shows a form.
 part of view
 
-data Captions { title: Text, first: Str, second: Str, hint: Str }
+data Captions { title: Text, first: Text, second: Text, hint: Text }
 
 fn captions(purpose: Purpose) -> Captions {
   match purpose {
@@ -20,6 +20,17 @@ fn captions(purpose: Purpose) -> Captions {
       second: "Reason",
       hint: "Such as +3 or -7, and how the verse announces it. Leave the amount empty for none.",
     }
+    :new_letter => letter_captions("New letter")
+    :letter(name) => letter_captions("Edit {name}")
+  }
+}
+
+fn letter_captions(take title: Text) -> Captions {
+  Captions {
+    title,
+    first: "Name",
+    second: "Value",
+    hint: "Words are counted by the names in this table.",
   }
 }
 

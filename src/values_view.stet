@@ -1,4 +1,4 @@
-// The page that lists the value table.
+// The page that lists and edits the value table.
 part of view
 
 const letter_columns = [
@@ -20,6 +20,12 @@ fn value_table(edit app: App) {
       },
     )
   })
+
+  if is_typed('n', "new letter") { app.open_form(:new_letter) }
+  if app.job.values.keys().get(app.letter_row) is some(name) {
+    if is_typed('e', "edit") or ui.is_pressed(:enter) { app.open_form(:letter(name)) }
+    if is_typed('x', "remove") { app.remove_letter(name) }
+  }
 
   if ui.is_pressed(:escape, help: "back") { app.page = :worksheet }
 }
