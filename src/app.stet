@@ -1,16 +1,19 @@
 // The state of the interface, and what the user can do to it.
 import ./commission { Commission }
 import ./form { Form, Purpose }
+import ./suggestions { Suggestions }
 import ./wording { Locked, Spot }
 
-pub type Page = worksheet | values
+// Nothing edits the commission while suggestions are shown, so they can't go stale.
+pub type Page = worksheet | values | suggestions(Frozen<Suggestions>)
 
 pub data App {
   job: Commission,
   page: Page = :worksheet,
-  // The selected rows of the worksheet and of the value table.
+  // The selected row of each page.
   word_row: Size = 0,
   letter_row: Size = 0,
+  suggestion_row: Size = 0,
   form: Form? = none,
   // What came of the last key, if that isn't plain to see.
   notice: Text = "",
@@ -61,6 +64,26 @@ pub fn App.toggle_lock(edit self, at: Size) {
 }
 
 pub fn App.remove_letter(edit self, name: Str) { @job.values.retain((other, _) => other != name) }
+
+pub fn App.find_suggestions(edit self) {
+  found = suggestions.suggest(@job) catch obstacle {
+    @notice = match obstacle {
+      :no_words => "Enter the wording first."
+      :no_year => "Enter the year first."
+      :uncountable(at) => "Place {at + 1} can't be counted, since it has an unknown letter."
+    }
+
+    return
+  }
+
+  @page = :suggestions(Frozen.of(found))
+  @suggestion_row = 0
+}
+
+pub fn App.accept(edit self, line: Commission) {
+  @job = line
+  @page = :worksheet
+}
 
 fn App.explain(edit self, locked: Locked) {
   @notice = "Place {locked.place + 1} is locked. Press l to unlock it."

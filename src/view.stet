@@ -1,5 +1,5 @@
 // What the screen shows, and what each key does.
-part worksheet_view, values_view, form_view
+part worksheet_view, values_view, suggestions_view, form_view
 
 import extra/term_ui as ui
 import extra/tui { Style }
@@ -8,6 +8,7 @@ import ./commission { Commission }
 import ./form { Form, Purpose }
 import ./letters
 import ./phrases
+import ./suggestions { Suggestions }
 import ./wording { Spot }
 
 const muted = Style { dim: true }
@@ -23,9 +24,10 @@ pub fn show(edit app: App) {
   })
 
   heading(app.job)
-  match app.page {
+  match copy app.page {
     :worksheet => worksheet(edit app)
     :values => value_table(edit app)
+    :suggestions(found) => suggestion_list(edit app, found)
   }
 
   standing(app.job)
@@ -56,10 +58,14 @@ fn standing(job: Commission) {
       phrases.adjustment(job.adjustment),
       style: if job.adjustment is none { muted } else { Style {} },
     )
-    ui.text("Total {phrases.total(job)}   {phrases.verdict(job)}", style: verdict_style(job))
+    total_and_verdict(job)
   })
 
   ui.separator()
+}
+
+fn total_and_verdict(job: Commission) {
+  ui.text("Total {phrases.total(job)}   {phrases.verdict(job)}", style: verdict_style(job))
 }
 
 fn verdict_style(job: Commission) -> Style {

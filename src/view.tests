@@ -157,3 +157,35 @@ test "a table can be emptied and begun again" {
   desk.press("n\r2\r")
   expect desk.selected() == "be 2"
 }
+
+test "f lists the exact lines, and Enter uses the selected one" {
+  var desk = Desk(commission_of(11, ["elif / cim", "!vav / be", "be / dal / hemze"]))
+  desk.press("f")
+  expect desk.shows("2 lines make the year. Left out: 1 word with an unknown letter.")
+  expect desk.shows("cim vav be") and desk.shows("elif vav dal")
+  expect desk.line() == "elif vav be"
+  desk.press(down)
+  selected = desk.selected()
+  desk.press("\r")
+  expect selected == "{desk.line()} 1 change Total 11 Exact" and desk.shows("Wording")
+}
+
+test "a near miss isn't called exact, until its gap is stated" {
+  var desk = Desk(commission_of(13, ["elif / ye / kef"]))
+  desk.press("f")
+  expect desk.shows("No choice of your words makes the year.") and not desk.shows("Exact")
+  expect desk.selected() == "ye 1 change Total 10 Not exact: 3 short"
+  expect desk.shows("Total 20 Not exact: 7 over")
+  desk.press(escape)
+  expect desk.line() == "elif"
+  desk.press("++3\r\rf")
+  expect desk.selected() == "ye 1 change Total 10 + 3 = 13 Exact, with a stated addition of 3"
+}
+
+test "f says why it can't search" {
+  var desk = Desk(commission_of(none, ["be", "hemze"]))
+  desk.press("f")
+  expect desk.shows("Enter the year first.")
+  desk.press("y2\r\rf")
+  expect desk.shows("Place 2 can't be counted")
+}

@@ -13,6 +13,7 @@ const introduction = """
   Press y to enter the year.
   Press n to enter each word of the line, as named letters.
   Press a to add another word that you would accept in its place.
+  Press f to find the choices that make the year.
   """
 
 fn worksheet(edit app: App) {
@@ -30,6 +31,7 @@ fn worksheet(edit app: App) {
   }
 
   if selected is some(spot) { word_keys(edit app, spot) }
+  if is_typed('f', "find") { app.find_suggestions() }
   if is_typed('y', "year, client") { app.open_form(:year_and_client) }
   if is_typed('+', "adjustment") { app.open_form(:adjustment) }
   if is_typed('v', "value table") { app.page = :values }
