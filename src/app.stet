@@ -17,7 +17,28 @@ pub data App {
   form: Form? = none,
   // What came of the last key, if that isn't plain to see.
   notice: Text = "",
+  // Each version of the commission since the program started. The last is the current one.
+  versions: List<Frozen<Commission>>,
 }
+
+pub fn App.new(job: Commission) -> App { App { job, versions: [Frozen.of(copy job)] } }
+
+// The view calls this after every key, so that no kind of edit can be left out of the history.
+pub fn App.record_version(edit self) {
+  if @job != @latest_version() { @versions.push(Frozen.of(copy @job)) }
+}
+
+pub fn App.undo(edit self) {
+  if @versions.size == 1 {
+    @notice = "There's nothing to undo."
+    return
+  }
+
+  _ = @versions.pop()
+  @job = @latest_version()
+}
+
+fn App.latest_version(self) -> read Commission { @versions[@versions.size - 1].value }
 
 pub fn App.selected_spot(self) -> Spot? { wording.spots(@job.places).get(@word_row) }
 

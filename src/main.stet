@@ -32,7 +32,7 @@ fn run_on_screen(edit app: App) -> ui.Ending {
 
 fn main() -> u8 {
   _ = cli.read<Options>("chronogram") catch e { return cli.report(e) }
-  var app = App { job: Commission { values: letters.customary_table() } }
+  var app = App(Commission { values: letters.customary_table() })
   ending = run_on_screen(edit app) catch e {
     return io.report(1, "chronogram: can't use the terminal: {e}")
   }

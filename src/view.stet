@@ -31,6 +31,7 @@ pub fn show(edit app: App) {
   }
 
   standing(app.job)
+  if app.page is not :suggestions(_) and is_typed('u', "undo") { app.undo() }
   if is_typed('q', "quit") { ui.quit() }
   if not app.notice.is_empty() {
     ui.text(app.notice, style: Style { color: :cyan, bold: true })
@@ -38,6 +39,7 @@ pub fn show(edit app: App) {
 
   ui.key_help()
   form_dialog(edit app)
+  app.record_version()
 }
 
 fn is_typed(key: Char, help: Str) -> Bool { ui.is_pressed(:char(key), help: help) }

@@ -6,9 +6,7 @@ const escape = "\x1b"
 
 type Desk { app: App, session: ui.Session }
 
-fn Desk.new(job: Commission) -> Desk {
-  Desk { app: App { job }, session: ui.Session.new((80, 24)) }
-}
+fn Desk.new(job: Commission) -> Desk { Desk { app: App(job), session: ui.Session.new((80, 24)) } }
 
 fn Desk.render(edit self) -> tui.Frame {
   @session.render((edit provider) => with ui.View = edit provider { show(edit @app) })
@@ -188,4 +186,67 @@ test "f says why it can't search" {
   expect desk.shows("Enter the year first.")
   desk.press("y2\r\rf")
   expect desk.shows("Place 2 can't be counted")
+}
+
+test "u undoes one change at a time" {
+  job = commission_of(5, ["elif / cim", "be"])
+  var desk = Desk(job)
+  desk.press("f\r{down}xlvx")
+  expect desk.line() == "elif be" and desk.shows("no value for elif")
+  desk.press("uuu")
+  expect desk.line() == "cim be" and desk.shows("Total 5 Exact")
+  desk.press("uu")
+  expect desk.app.job == job and desk.shows("There's nothing to undo.")
+}
+
+// Typing these into whatever is on the screen reaches every page and every form.
+const any_keys: List<Text> = [
+  "n",
+  "i",
+  "a",
+  "e",
+  "l",
+  "x",
+  "f",
+  "y",
+  "+",
+  "v",
+  "u",
+  "\r",
+  "\r\r",
+  "\t",
+  down,
+  "\x1b[A",
+  escape,
+  "be",
+  "3",
+]
+
+test "whatever is typed, the verdict is honest and undo leads back" (choices: List<u8>) {
+  job = commission_of(6, ["elif / cim / hemze", "!be / dal", "elif / cim"])
+  var desk = Desk(job)
+  for choice in choices.first_items(40) {
+    desk.press(any_keys[choice % any_keys.size])
+    now = desk.app.job
+    names = now.places.flat_map(place => place.words[place.chosen].letters)
+    values = names.filter_map(name => now.values.get(name))
+    is_exact = not names.is_empty()
+      and values.size == names.size
+      and now.year == values.sum() + (now.adjustment?.amount else 0)
+    if desk.app.form is none and desk.app.page is not :suggestions(_) {
+      expect desk.shows("Exact") == is_exact
+      expect desk.shows("Stated") == (now.adjustment is not none)
+    }
+  }
+
+  desk.press(escape)
+  desk.press(escape)
+  desk.press("u".repeat(desk.app.versions.size))
+  expect desk.app.job == job
+}
+
+test "every page can be drawn on a screen of any size" (columns: u8, rows: u8) {
+  var desk = Desk(conquest())
+  desk.session.resize((Int(columns), Int(rows)))
+  desk.press(each("", "v", "f", "e"))
 }
