@@ -17,6 +17,8 @@ pub data App {
   form: Form? = none,
   // What came of the last key, if that isn't plain to see.
   notice: Text = "",
+  // Unlike a notice, this stays until its cause has gone.
+  warning: Text = "",
   // Each version of the commission since the program started. The last is the current one.
   versions: List<Frozen<Commission>>,
 }
@@ -28,8 +30,10 @@ pub fn App.record_version(edit self) {
   if @job != @latest_version() { @versions.push(Frozen.of(copy @job)) }
 }
 
+pub fn App.has_been_edited(self) -> Bool { @versions.size > 1 }
+
 pub fn App.undo(edit self) {
-  if @versions.size == 1 {
+  if not @has_been_edited() {
     @notice = "There's nothing to undo."
     return
   }

@@ -1,5 +1,6 @@
 // A commission: the year, the wording and the values that it's counted by. It says what the line
 // comes to, and whether that's exact.
+import json { Json }
 import ./letters { Name, ValueTable, knows_all, worth }
 
 pub type Year = Int where 1 <= it <= 9999
@@ -31,6 +32,8 @@ pub data Commission {
   places: List<Place> = [],
   adjustment: Adjustment? = none,
 }
+
+pub Commission is Json { is_saved = true }
 
 // The first three say why the line can't be judged yet.
 pub type Verdict = no_words | unknown_letters | no_year | exact | short(by: Int) | over(by: Int)

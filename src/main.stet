@@ -1,6 +1,6 @@
-// chronogram
+// chronogram FOLDER [--table-from EARLIER]
 //
-// Shows a screen on the terminal until the user quits.
+// Shows the worksheet for the commission in FOLDER, and saves it there as it changes.
 import cli
 import io
 import screen_io { ScreenIo }
@@ -9,19 +9,82 @@ import extra/term_ui as ui
 import ./app { App }
 import ./commission { Commission }
 import ./letters
+import ./storage
 import ./view
 
-// A worksheet for composing a chronogram.
-data Options is cli.Cli {}
+// A worksheet for composing a chronogram. FOLDER holds one commission, and is made if it's missing.
+data Options {
+  folder: cli.File,
+  table_from: cli.File?,  // start a new commission with the value table of the one in EARLIER
+}
+
+Options is cli.Cli { folder as "FOLDER", table_from as "--table-from EARLIER" }
 
 // How long the program has to finish after a signal such as SIGTERM.
 const time_to_stop = 5s
+const save_delay = 200ms
+
+type Failure { message: LogLine }
+
+// `saved` is what the folder is known to hold.
+type State { app: App, saved: Commission? }
+
+// Two copies of the program would overwrite each other's work, so only one may have a folder.
+fn lock_folder(folder: Path) -> io.Lock {
+  io.make_folders(folder) catch e { fail Failure { message: "can't make the folder: {e}" } }
+  io.lock("{folder}/", wait: 0s) catch e {
+    if e.reason is :busy {
+      fail Failure { message: "that commission is open in another window" }
+    }
+
+    fail Failure { message: "can't open the folder: {e}" }
+  }
+}
+
+fn load(folder: Path) -> Commission? {
+  storage.load(folder) catch e {
+    fail Failure { message: "can't read the commission in {folder}: {e}" }
+  }
+}
+
+fn starting_state(options: Options) -> State {
+  saved = load(options.folder.path())
+  earlier = options.table_from else return State {
+    app: App(saved else Commission { values: letters.customary_table() }),
+    saved,
+  }
+
+  if saved is not none {
+    fail Failure { message: "--table-from is only for a new commission" }
+  }
+
+  source = load(earlier.path()) else fail Failure { message: "there's no commission in {earlier}" }
+  State { app: App(Commission { values: source.values }), saved: none }
+}
+
+fn State.is_saved(self) -> Bool { @saved == @app.job }
+
+fn State.save(edit self, folder: Path) {
+  // A save that fails may still have replaced the file.
+  @saved = none
+  storage.save(folder, @app.job)
+  @saved = @app.job
+}
+
+// After a failure the work goes on under a warning, and the save is tried again.
+fn autosave(folder: Path, edit state: State) {
+  if not state.is_saved() and ui.every("save", save_delay) {
+    state.app.warning.clear()
+    state.save(folder) catch e { state.app.warning = "Not saved: {e}" }
+  }
+}
 
 // Takes over the terminal, runs the view until it ends, and then puts the terminal back.
-fn run_on_screen(edit app: App) -> ui.Ending {
+fn run_on_screen(folder: Path, edit state: State) -> ui.Ending {
   (ending, received) = terminal.full_screen(time_to_stop, screen => with ScreenIo = screen.io() {
-    ui.run(edit app, (edit draft, edit provider) => with ui.View = edit provider {
-      view.show(edit draft)
+    ui.run(edit state, (edit draft, edit provider) => with ui.View = edit provider {
+      view.show(edit draft.app)
+      autosave(folder, edit draft)
     })
   })
 
@@ -30,14 +93,30 @@ fn run_on_screen(edit app: App) -> ui.Ending {
   ending
 }
 
-fn main() -> u8 {
-  _ = cli.read<Options>("chronogram") catch e { return cli.report(e) }
-  var app = App(Commission { values: letters.customary_table() })
-  ending = run_on_screen(edit app) catch e {
-    return io.report(1, "chronogram: can't use the terminal: {e}")
+fn save_at_exit(folder: Path, edit state: State) {
+  if state.is_saved() { return }
+  state.save(folder) catch e {
+    Console.print(storage.encode(state.app.job))
+    fail Failure { message: "can't save the commission, so it's printed above: {e}" }
+  }
+}
+
+fn run(options: Options) -> ui.Ending {
+  folder = options.folder.path()
+  _lock = lock_folder(folder)
+  var state = starting_state(options)
+  ending = run_on_screen(folder, edit state) catch e {
+    if state.app.has_been_edited() { save_at_exit(folder, edit state) }
+    fail Failure { message: "can't use the terminal: {e}" }
   }
 
-  // Save the user's work however it ended, but act on what they chose only after a quit.
+  save_at_exit(folder, edit state)
+  ending
+}
+
+fn main() -> u8 {
+  options = cli.read<Options>("chronogram") catch e { return cli.report(e) }
+  ending = run(options) catch failure { return io.report(1, "chronogram: {failure.message}") }
   match ending {
     :quit => 0
     :interrupted => 130  // as a shell reports Ctrl-C

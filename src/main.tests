@@ -1,37 +1,94 @@
 // These tests run the real main on a fake terminal. Time is simulated, so waiting takes no time.
 import sockets { FakeSignals }
-import system { FakeEnv, FakeLog, FakeStdin, FakeStdout }
+import system { FakeDisk, FakeEnv, FakeLog, FakeStdin, FakeStdout }
 import unix { FakeTerminal }
+import ./samples { conquest }
 
-with Env = FakeEnv.new(),
+with Env = FakeEnv { vars: Map(), arguments: ["fetih"] },
+  Fs, Disk, FileInfo, FileControl = FakeDisk.new(),
   Log = FakeLog.new(),
   Signals = FakeSignals.new(),
   Stdin = FakeStdin { input: [], stays_open: true },
   Stdout, Console = FakeStdout.new(),
   Terminal = FakeTerminal.new()
 
-test "q quits, and the terminal is put back" {
-  // If the q were lost, the program would rightly keep running.
-  run_as_written()
-  Stdin.after(2s, "q")
+const conquest_keys = "y857\r\rnbe lam dal te\rbeldetün\rntı ye be te\rtayyibetün\r"
+
+fn has_logged(text: Str) -> Bool { Log.lines.any(line => line.contains(text)) }
+
+fn store(folder: Path, job: Commission) {
+  io.make_folders(folder)
+  storage.save(folder, job)
+}
+
+test "a commission is saved, and the next run carries on from it" {
+  run_as_written()  // If the q were lost, the program would rightly keep running.
+  Stdin.after(1s, "{conquest_keys}q")
   expect main() == 0 and Terminal.mode is :normal
-  expect Stdout.out.contains("Wording")
+  expect storage.load("fetih") == conquest()
+
+  Stdin.after(1s, "xq")
+  expect main() == 0
+  expect storage.load("fetih")?.places == conquest().places[1..]
 }
 
-test "Ctrl-C isn't a success" {
+test "Ctrl-C isn't a success, but keeps the work" {
   run_as_written()
-  Stdin.after(1s, "\x03")
-  expect main() == 130
+  Stdin.after(1s, "{conquest_keys}\x03")
+  expect main() == 130 and storage.load("fetih") == conquest()
 }
 
-test "the terminal is put back after SIGTERM" {
-  run_as_written()  // If the signal were lost, the program would rightly keep running.
-  Signals.after(1s, :term)
+test "SIGTERM keeps the work, and the terminal is put back" {
+  run_as_written()
+  Stdin.after(1s, conquest_keys)
+  Signals.after(1010ms, :term)
   _ = main()
   expect Terminal.mode is :normal and Signals.exit_signal == :term
+  expect storage.load("fetih") == conquest()
+}
+
+test "work that can't be saved is warned of, and printed at the end" {
+  run_as_written()
+  store("fetih", conquest())
+  Fs.free_bytes = 0
+  Stdin.after(1s, "nhemze\r\r")
+  Stdin.after(2s, "q")
+  expect main() == 1 and storage.load("fetih") == conquest()
+  expect Stdout.out.contains("Not saved") and Stdout.out.contains(`"hemze"`)
+}
+
+test "a damaged commission is left alone" {
+  run_as_written()
+  good = storage.encode(conquest())
+  damaged = each(
+    good.first_bytes(99),
+    good.replace(`"chosen": 0`, `"chosen": 1`),
+    good.replace(`"be": 2`, `"be": 2.5`),
+    good.replace(`"be": 2`, `"be": -2`),
+    good.replace(`"be": 2`, `"be": 2, "be": 3`),
+    good.replace("is_locked", "locked"),
+  )
+  io.make_folders("fetih")
+  io.save("fetih/commission.json", damaged)
+  expect main() == 1 and has_logged("can't read the commission")
+  expect io.read_text("fetih/commission.json") == damaged
 }
 
 test "it says so if there's no terminal" {
   Terminal.attached = false
-  expect main() == 1 and Log.lines.any(line => line.contains("can't use the terminal"))
+  expect main() == 1 and has_logged("can't use the terminal")
+  expect storage.load("fetih") is none
+}
+
+test "--table-from starts a new commission with just the earlier one's table" {
+  run_as_written()
+  values = Map.of_pairs<letters.Name, letters.Value>([("hemze", 0), ("be", 7)])
+  store("earlier", Commission { ..conquest(), values })
+  Env.arguments = ["fetih", "--table-from", "earlier"]
+  Stdin.after(1s, "q")
+  expect main() == 0 and storage.load("fetih") == Commission { values }
+  expect main() == 1 and has_logged("only for a new commission")
+
+  Env.arguments = ["other", "--table-from", "missing"]
+  expect main() == 1 and has_logged("there's no commission in")
 }

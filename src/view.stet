@@ -33,6 +33,7 @@ pub fn show(edit app: App) {
   standing(app.job)
   if app.page is not :suggestions(_) and is_typed('u', "undo") { app.undo() }
   if is_typed('q', "quit") { ui.quit() }
+  if not app.warning.is_empty() { ui.text(app.warning, style: alarming) }
   if not app.notice.is_empty() {
     ui.text(app.notice, style: Style { color: :cyan, bold: true })
   }

@@ -1,0 +1,18 @@
+// A commission's folder, and the files in it.
+import io
+import json
+import ./commission { Commission }
+
+// Returns none if the folder holds no commission yet. An unknown field is refused, because the next
+// save would drop it, and it may be a misspelled lock or adjustment.
+pub fn load(folder: Path) -> Commission? {
+  saved = io.read("{folder}/commission.json") catch io.Error { reason: :missing, .. } {
+    return none
+  }
+
+  json.decode_strict<Commission>(saved)
+}
+
+pub fn save(folder: Path, job: Commission) { io.save("{folder}/commission.json", encode(job)) }
+
+pub fn encode(job: Commission) -> Text { json.pretty(json.encode(job)) + "\n" }
