@@ -19,6 +19,8 @@ pub data App {
   notice: Text = "",
   // Unlike a notice, this stays until its cause has gone.
   warning: Text = "",
+  // The view doesn't touch files, so it leaves this request for main.
+  wants_sheet: Bool = false,
   // Each version of the commission since the program started. The last is the current one.
   versions: List<Frozen<Commission>>,
 }

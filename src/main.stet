@@ -79,11 +79,22 @@ fn autosave(folder: Path, edit state: State) {
   }
 }
 
+fn save_sheet_if_wanted(folder: Path, edit current: App) {
+  if not replace(edit current.wants_sheet, false) { return }
+  storage.save_sheet(folder, current.job) catch e {
+    current.notice = "The proof sheet wasn't saved: {e}"
+    return
+  }
+
+  current.notice = "Saved the proof sheet as {storage.sheet_path(folder).display()}"
+}
+
 // Takes over the terminal, runs the view until it ends, and then puts the terminal back.
 fn run_on_screen(folder: Path, edit state: State) -> ui.Ending {
   (ending, received) = terminal.full_screen(time_to_stop, screen => with ScreenIo = screen.io() {
     ui.run(edit state, (edit draft, edit provider) => with ui.View = edit provider {
       view.show(edit draft.app)
+      save_sheet_if_wanted(folder, edit draft.app)
       autosave(folder, edit draft)
     })
   })

@@ -2,6 +2,7 @@
 import sockets { FakeSignals }
 import system { FakeDisk, FakeEnv, FakeLog, FakeStdin, FakeStdout }
 import unix { FakeTerminal }
+import ./proof_sheet
 import ./samples { conquest }
 
 with Env = FakeEnv { vars: Map(), arguments: ["fetih"] },
@@ -30,6 +31,23 @@ test "a commission is saved, and the next run carries on from it" {
   Stdin.after(1s, "xq")
   expect main() == 0
   expect storage.load("fetih")?.places == conquest().places[1..]
+}
+
+test "p saves a proof sheet of the line as it is then" {
+  run_as_written()
+  Stdin.after(1s, "{conquest_keys}p")
+  Stdin.after(2s, "xq")
+  expect main() == 0 and Stdout.out.contains("Saved the proof sheet as fetih/proof-sheet.txt")
+  expect io.read_text("fetih/proof-sheet.txt") == proof_sheet.render(conquest())
+}
+
+test "it says so if the proof sheet can't be saved" {
+  run_as_written()
+  store("fetih", conquest())
+  Fs.free_bytes = 0
+  Stdin.after(1s, "p")
+  Stdin.after(2s, "q")
+  expect main() == 0 and Stdout.out.contains("The proof sheet wasn't saved")
 }
 
 test "Ctrl-C isn't a success, but keeps the work" {

@@ -14,6 +14,7 @@ const introduction = """
   Press n to enter each word of the line, as named letters.
   Press a to add another word that you would accept in its place.
   Press f to find the choices that make the year.
+  Press p to save a proof sheet for the client.
   """
 
 fn worksheet(edit app: App) {
@@ -34,6 +35,7 @@ fn worksheet(edit app: App) {
   if is_typed('f', "find") { app.find_suggestions() }
   if is_typed('y', "year, client") { app.open_form(:year_and_client) }
   if is_typed('+', "adjustment") { app.open_form(:adjustment) }
+  if is_typed('p', "proof sheet") { app.wants_sheet = true }
   if is_typed('v', "value table") { app.page = :values }
 }
 
