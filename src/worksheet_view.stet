@@ -36,7 +36,7 @@ fn worksheet(edit app: App) {
   if is_typed('y', "year, client") { app.open_form(:year_and_client) }
   if is_typed('+', "adjustment") { app.open_form(:adjustment) }
   if is_typed('p', "proof sheet") { app.wants_sheet = true }
-  if is_typed('v', "value table") { app.page = :values }
+  if is_typed('v', "values") { app.page = :values }
 }
 
 fn word_keys(edit app: App, spot: Spot) {
