@@ -1,8 +1,9 @@
-// Types into the built program, PROGRAM, on a terminal of its own, and checks what it draws.
-//
-// Keep this to starting, a key or two and quitting. Test whole screens with a ui.Session.
+// Types into the built program, PROGRAM, on a terminal of its own, and checks what it draws and
+// saves.
 import exec
+import io
 import net
+import random
 import settings
 import tasks
 import extra/tui
@@ -10,12 +11,13 @@ import extra/tui
 // Plays the program's output on `screen`, which is a terminal emulator, until that shows `text`.
 fn wait_for(terminal: net.Conn, edit screen: tui.Pane, text: Str) {
   while not screen.frame(0).text().contains(text) {
-    output = tasks.limit_waits(10s, () => terminal.next()) catch _ { none }
+    output = tasks.limit_waits(30s, () => terminal.next()) catch _ { none }
     _ = screen.push(output else panic("it didn't show {text}, but {screen.frame(0).text()}"))
   }
 }
 
-fn main() {
+// Each step has the keys to type and the text to wait for. Then it quits, and returns the sheet.
+fn sheet_after(steps: [(Str, Str)]) -> Text {
   program = settings.program("PROGRAM") else panic("PROGRAM isn't set")
   options = exec.Start {
     input: :terminal,
@@ -25,13 +27,60 @@ fn main() {
     input_permit: exec.any_input(),
   }
 
-  :started(child) = exec.start("{program} fetih", options) else panic("it didn't start")
+  :started(child) = exec.start("{program} job", options) else panic("it didn't start")
   terminal = Exec.stream(child, :input) else panic("it has no terminal")
   var screen = tui.Pane.new(80, 24, 0)
   wait_for(terminal, edit screen, "Wording")
+  for (keys, expected) in steps {
+    terminal.add(keys.bytes)
+    wait_for(terminal, edit screen, expected)
+  }
+
   terminal.add("q".bytes)
 
   // Read to the end, since it can't end while the terminal's buffer is full.
-  while tasks.limit_waits(10s, () => terminal.next()) is not none {}
+  while tasks.limit_waits(30s, () => terminal.next()) is not none {}
   if not exec.wait_for_end(child) is :exited(0) { panic("it didn't end cleanly") }
+  io.read_text("job/proof-sheet.txt")
+}
+
+fn check_readme_example() {
+  sheet = sheet_after([
+    ("y857\r\r", "Year 857"),
+    ("nşın he re\rşehr\r", "352 short"),
+    ("abe lam dal te\rbeldetün\r", "436"),
+    ("ntı ye be te\rtayyibetün\rl", "69 over"),
+    ("f", "1 line makes the year."),
+    ("\rp", "Saved the proof sheet"),
+  ])
+  if not sheet.contains("beldetün tayyibetün") or not sheet.ends_with("Result      Exact\n") {
+    panic("the sheet is wrong: {sheet}")
+  }
+}
+
+// The search's work grows with the year less the adjustment, so both are at their limits.
+fn check_largest_goal() {
+  var rng = random.new(1)
+  values = List.filled_by(700, value => "\"v{value}\": {value}").join(",")
+  places = List.filled_by(60, _ => {
+    words = List.filled_by(40, _ => "\{\"letters\": [\"v{rng.below(700)}\"]}").join(",")
+    "\{\"words\": [{words}]}"
+  })
+
+  io.make_folders("job")
+  io.save(
+    "job/commission.json",
+    """
+      \{"year": 9999, "adjustment": \{"amount": -9999},
+      "values": \{{values}}, "places": [{places.join(",")}]}
+      """,
+  )
+  sheet = sheet_after([("f", "More than 100 lines"), ("\rp", "Saved the proof sheet")])
+  if not sheet.contains("19998 - 9999 = 9999") { panic("the sheet is wrong: {sheet}") }
+}
+
+fn main() {
+  check_readme_example()
+  io.remove_tree("job")
+  check_largest_goal()
 }
