@@ -16,3 +16,17 @@
 7. What I've entered isn't lost without my being told.
 
 ## Other rules
+- Letter names are separated by spaces or commas. Capitals are lowered as in Turkish, so `ELİF` is elif and `TI` is tı. Accents count, and a near spelling is an unknown letter, never a guess.
+- She may give a letter the value 0 herself. It's then shown as 0, where an unknown letter is shown as `?`.
+- A word with an unknown letter can be entered. The search leaves it out, and says how many such words the unlocked places have. If that leaves a place with no word, it names the place and doesn't search.
+- A line with no words isn't exact, whatever the adjustment.
+- A locked word can't be edited, removed or swapped by hand either. Its alternatives can still be edited.
+- Removing the word in use puts the place's first remaining word in the line. Removing its only word removes the place.
+- Renaming a letter in the table doesn't respell any word.
+- A word with no reading is shown as its letters, joined by hyphens.
+- Undo goes back as far as the start of this run.
+- A proof sheet can be saved for any line, and says if it isn't exact. It changes only when `p` is pressed, which replaces the last one. It doesn't list unused alternatives.
+- A change is saved within a moment, and again at any exit. A form that's still open isn't. If saving fails, the screen says so and it's tried again. If it still fails at the exit, the commission is printed, and the exit code is 1.
+- One window at a time can have a commission open. A hand edit to commission.json while it's open is overwritten by the next save.
+- A commission.json that's damaged, or has an unknown field, is refused and left as it is.
+- `--table-from` is refused for a commission that already exists.
