@@ -214,8 +214,5 @@ proof fn misses_no_sum(sums: [Sums], slots: [Slot], goal: Int, picks: [Candidate
   claim sums[at].has(total_of(picks[at..]))
   decreases slots.size - at
 
-  if at < slots.size {
-    prove total_of(picks[at..]) == picks[at].value + total_of(picks[at + 1..])
-    misses_no_sum(sums, slots, goal, picks, at + 1)
-  }
+  if at < slots.size { misses_no_sum(sums, slots, goal, picks, at + 1) }
 }

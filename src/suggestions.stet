@@ -85,7 +85,6 @@ fn with_picks(job: Commission, picks: Picks) -> Commission {
   claim line_worth(result.values, result.places) == total_of(picks)
 
   places = List.filled_by(job.places.size, at => Place { ..job.places[at], chosen: picks[at].id })
-  proof totals_agree(job.values, places, picks)
   Commission { ..job, places }
 }
 
@@ -149,7 +148,5 @@ proof fn is_searched(slots: [Slot], job: Commission, line: Commission) {
   claim total_of(picks_of(slots, line.places)) == line_worth(line.values, line.places)
 
   spec picks = picks_of(slots, line.places)
-  prove every at, place in line.places { may_use(job.values, job.places[at], place.chosen) }
-  prove every at, place in line.places { slots[at].has(picks[at]) and picks[at].id == place.chosen }
   totals_agree(line.values, line.places, picks)
 }
