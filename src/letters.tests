@@ -12,6 +12,31 @@ test "the 28 Arabic letters count in ones, tens and hundreds up to a thousand" {
   }
 }
 
+// The eight words by which the order is learned. The test above gives each position its value.
+test "the Arabic letters are named in ebced order" {
+  mnemonic: List<Text> = [
+    "elif be cim dal",  // ebced
+    "he vav ze",        // hevvez
+    "ha tı ye",         // huttî
+    "kef lam mim nun",  // kelemen
+    "sin ayın fe sad",  // sa'fes
+    "kaf re şın te",    // karaşet
+    "se hı zel",        // sehaz
+    "dad zı gayın",     // dazağ
+  ]
+  expect customary_table().keys()[..28].join(" ") == mnemonic.join(" ")
+}
+
+test "the five added letters count as the ones that they're drawn from" {
+  (added, source) = each(("pe", "be"), ("çim", "cim"), ("je", "ze"), ("gef", "kef"), ("nef", "kef"))
+  expect customary_sum(added) == customary_table()[source]
+  expect customary_table().size == 28 + 5
+}
+
+test "every name in the table can be typed" {
+  for name, _ in customary_table() { expect parse_names(name) == [name] }
+}
+
 test "an unknown letter leaves no sum, but one that's worth 0 does" {
   expect customary_sum("elif hemze") is none
   var values = customary_table()
