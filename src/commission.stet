@@ -46,16 +46,17 @@ pub spec fn line_worth(values: ValueTable, places: [Place]) -> Int {
   places.sum(place => worth(values, place.words[place.chosen].letters))
 }
 
+pub spec fn has_total(job: Commission) -> Bool {
+  job.places.size > 0 and is_countable(job.values, job.places)
+}
+
 // How far the line and its adjustment are above this year.
 pub spec fn excess(job: Commission, year: Int) -> Int {
   line_worth(job.values, job.places) + (job.adjustment?.amount else 0) - year
 }
 
 pub spec fn is_exact(job: Commission) -> Bool {
-  job.places.size > 0
-    and is_countable(job.values, job.places)
-    and job.year is some(year)
-    and excess(job, year) == 0
+  has_total(job) and job.year is some(year) and excess(job, year) == 0
 }
 
 // Returns the total after each place. It stops before the first word that has an unknown letter.
@@ -76,7 +77,7 @@ pub fn Commission.running_totals(self) -> List<Int> {
 
 // Returns what the line's letters come to, without the adjustment.
 pub fn Commission.letter_total(self) -> Int? {
-  claim (result is not none) == (@places.size > 0 and is_countable(@values, @places))
+  claim (result is not none) == has_total(self)
   claim if result is some(total) { total == line_worth(@values, @places) }
 
   totals = @running_totals()
@@ -88,6 +89,8 @@ pub fn Commission.adjusted_by(self) -> Int { @adjustment?.amount else 0 }
 pub fn Commission.verdict(self) -> Verdict {
   claim (result is :exact) == is_exact(self)
   claim (result is :unknown_letters) == not is_countable(@values, @places)
+  claim (result is :no_words) == @places.is_empty()
+  claim (result is :no_year) == (has_total(self) and @year is none)
   claim if result is :short(gap) {
     gap > 0 and @year is some(year) and excess(self, year) == -gap
   }
@@ -110,6 +113,12 @@ pub fn Commission.verdict(self) -> Verdict {
 
 // Returns the letters of the line that the table lacks, each once.
 pub fn Commission.unknown_letters(self) -> List<Name> {
+  claim every name: Name {
+    result.has(name)
+      == (not @values.has(name)
+        and any place in @places { place.words[place.chosen].letters.has(name) })
+  }
+
   var unknown = Set<Name>()
   for place in @places {
     unknown.extend(place.word().letters.filter(name => not @values.has(name)))

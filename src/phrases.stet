@@ -1,12 +1,15 @@
 // How a commission is put into words. The screen and the proof sheet both use these, so that
 // neither can show a total or a verdict without its adjustment.
-import ./commission { Adjustment, Commission, Word }
+import ./commission { Adjustment, Commission, Word, has_total, is_exact, line_worth }
 import ./letters { ValueTable }
 
 pub fn line(job: Commission) -> Text { job.places.map(place => place.word().title()).join(" ") }
 
 // A number that isn't known is shown as a question mark.
 pub fn number(value: Int?) -> Text {
+  claim (result == "?") == (value is none)
+  claim result.to_int() == value
+
   if value is some(known) { "{known}" } else { "?" }
 }
 
@@ -17,11 +20,16 @@ pub fn spelling(values: ValueTable, word: Word) -> Text {
 
 // For example, "addition of 3".
 fn kind_and_size(stated: Adjustment) -> Text {
+  claim result.starts_with(if stated.amount > 0 { "addition" } else { "subtraction" })
+  claim result.ends_with(" {stated.amount.abs()}")
+
   if stated.amount > 0 { "addition of {stated.amount}" } else { "subtraction of {-stated.amount}" }
 }
 
 // For example, "Stated addition of 3: üçler geldi".
 pub fn adjustment(stated: Adjustment?) -> Text {
+  claim if stated is some(given) { result.starts_with("Stated {kind_and_size(given)}") }
+
   some(given) = stated else return "No addition or subtraction"
   reason = if given.reason.is_empty() { "" } else { ": {given.reason}" }
   "Stated {kind_and_size(given)}{reason}"
@@ -29,6 +37,16 @@ pub fn adjustment(stated: Adjustment?) -> Text {
 
 // For example, "857", or with an adjustment "854 + 3 = 857".
 pub fn total(job: Commission) -> Text {
+  spec sum = line_worth(job.values, job.places)
+  claim if not has_total(job) { result.starts_with("?") and result.ends_with("?") }
+  claim if has_total(job) {
+    match job.adjustment?.amount {
+      none => result == "{sum}"
+      some(amount) if amount > 0 => result == "{sum} + {amount} = {sum + amount}"
+      some(amount) => result == "{sum} - {-amount} = {sum + amount}"
+    }
+  }
+
   letter_total = job.letter_total()
   stated = job.adjustment else return number(letter_total)
   sign = if stated.amount > 0 { "+" } else { "-" }
@@ -37,6 +55,11 @@ pub fn total(job: Commission) -> Text {
 }
 
 pub fn verdict(job: Commission) -> Text {
+  claim result.starts_with("Exact") == is_exact(job)
+  claim if has_total(job) and job.year is not none and job.adjustment is some(stated) {
+    result.ends_with(", with a stated {kind_and_size(stated)}")
+  }
+
   with_stated = if job.adjustment is some(stated) {
     ", with a stated {kind_and_size(stated)}"
   } else {
