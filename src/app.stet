@@ -2,7 +2,7 @@
 import ./commission { Commission }
 import ./form { Form, Purpose }
 import ./suggestions { Suggestions }
-import ./wording { Locked, Spot }
+import ./wording { Locked, Spot, locked_words }
 
 // Nothing edits the commission while suggestions are shown, so they can't go stale.
 pub type Page = worksheet | values | suggestions(Frozen<Suggestions>)
@@ -57,6 +57,8 @@ pub fn App.open_form(edit self, purpose: Purpose) { @form = Form(purpose, @job) 
 
 // A form that's refused stays open, to be corrected.
 pub fn App.submit_form(edit self) {
+  claim locked_words(@job.places) == locked_words(old @job.places)
+
   var submitted = @form.take() else return
   submitted.apply(edit @job) catch refusal {
     submitted.problem = refusal.message
@@ -78,10 +80,14 @@ pub fn App.edit_word(edit self, spot: Spot) {
 }
 
 pub fn App.choose_word(edit self, spot: Spot) {
+  claim locked_words(@job.places) == locked_words(old @job.places)
+
   wording.choose(edit @job.places, spot) catch locked { @explain(locked) }
 }
 
 pub fn App.remove_word(edit self, spot: Spot) {
+  claim locked_words(@job.places) == locked_words(old @job.places)
+
   wording.remove(edit @job.places, spot) catch locked { @explain(locked) }
 }
 
@@ -112,6 +118,4 @@ pub fn App.accept(edit self, line: Commission) {
   @page = :worksheet
 }
 
-fn App.explain(edit self, locked: Locked) {
-  @notice = "Place {locked.place + 1} is locked. Press l to unlock it."
-}
+fn App.explain(edit self, locked: Locked) { @notice = locked.message() }

@@ -2,7 +2,7 @@
 import unicode
 import ./commission { Adjustment, Amount, Commission, Place, Spelling, Word, Year }
 import ./letters { Name, Value, ValueTable }
-import ./wording { Spot }
+import ./wording { Spot, is_locked_word, locked_words }
 
 pub type Purpose =
   | new_place(at: Size)
@@ -79,13 +79,54 @@ fn Form.typed_letter(self, values: ValueTable) -> (Name, Value) {
   fail Refusal { message: "The value has to be a whole number from 0 to 9999." }
 }
 
+spec fn changes_only_its_part(purpose: Purpose, before: Commission, after: Commission) -> Bool {
+  identical(after, match purpose {
+    :new_place(_) | :alternative(_) | :word(_) => Commission { ..before, places: after.places }
+    :year_and_client => Commission { ..before, year: after.year, client: after.client }
+    :adjustment => Commission { ..before, adjustment: after.adjustment }
+    :new_letter | :letter(_) => Commission { ..before, values: after.values }
+  })
+}
+
+// The word is where the form said it would go, and every other word, choice and lock is as it was.
+spec fn puts_word(purpose: Purpose, word: Word, before: [Place], after: [Place]) -> Bool {
+  match purpose {
+    :new_place(at) => after.get(at) == Place { words: [word] } and after.without(at) == before
+    :alternative(at) =>
+      at < before.size and sets_words(before, after, at, before[at].words + [word])
+    :word(spot) => before.get(spot.place) is some(place)
+      and spot.word < place.words.size
+      and sets_words(before, after, spot.place, place.words.with_item_at(spot.word, word))
+    :year_and_client | :adjustment | :new_letter | :letter(_) => after == before
+  }
+}
+
+spec fn sets_words(before: [Place], after: [Place], at: Int, words: [Word]) -> Bool {
+  0 <= at < before.size
+    and wording.differs_only_at(before, after, at)
+    and after[at].words == words
+    and after[at].chosen == before[at].chosen
+}
+
 pub fn Form.apply(self, edit job: Commission) {
+  claim locked_words(job.places) == locked_words(old job.places)
+  claim if @purpose is :word(spot) and is_locked_word(old job.places, spot) { fails }
   claim if fails { identical(job, old job) }
+  claim changes_only_its_part(@purpose, old job, job)
+  claim if succeeds and @typed_word() returns word {
+    puts_word(@purpose, word, old job.places, job.places)
+  }
 
   match @purpose {
     :new_place(at) => job.places.insert(at, Place { words: [@typed_word()] })
     :alternative(at) => job.places[at].words.push(@typed_word())
-    :word(spot) => job.places[spot.place].words[spot.word] = @typed_word()
+    :word(spot) => {
+      wording.check_unlocked(job.places, spot) catch locked {
+        fail Refusal { message: locked.message() }
+      }
+
+      job.places[spot.place].words[spot.word] = @typed_word()
+    }
     :year_and_client => {
       job.year = parse_year(@first)
       job.client = unicode.trim(@second)

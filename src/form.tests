@@ -1,4 +1,4 @@
-import ./samples { conquest }
+import ./samples { commission_of, conquest }
 
 // Returns the commission after a form with this in its first field.
 fn after(purpose: Purpose, first: Str, second: Str = "") -> Commission {
@@ -43,4 +43,15 @@ test "a letter that's renamed keeps its row, and can't replace another" {
   renamed = after(:letter("be"), "ba", "2")
   expect renamed.values.keys()[..3] == ["elif", "ba", "cim"] and renamed.unknown_letters() == ["be"]
   expect after(:letter("be"), "cim", "2") fails Refusal { message: "The table already has cim." }
+}
+
+test "a form can't edit a locked word, but can edit its alternative" {
+  before = commission_of(1, ["!elif / be"])
+  var job = copy before
+  expect Form { purpose: :word(Spot { place: 0, word: 0 }), first: "cim" }.apply(
+    edit job
+  ) fails Refusal { message: "Place 1 is locked. Press l to unlock it." }
+  expect job == before
+  Form { purpose: :word(Spot { place: 0, word: 1 }), first: "cim" }.apply(edit job)
+  expect job == commission_of(1, ["!elif / cim"])
 }

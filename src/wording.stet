@@ -1,5 +1,5 @@
 // Finding and changing the words of a line.
-import ./commission { Place }
+import ./commission { Place, Word }
 
 // Where a word is: its place in the line, and its position among that place's words.
 pub data Spot { place: Size, word: Size }
@@ -16,13 +16,40 @@ pub fn spots(places: [Place]) -> List<Spot> {
 
 pub data Locked { place: Size }
 
+pub fn Locked.message(self) -> Text { "Place {@place + 1} is locked. Press l to unlock it." }
+
+// The locked words of the line, in order. No edit but locking or unlocking may change these.
+pub spec fn locked_words(places: [Place]) -> [Word] {
+  places.filter(place => place.is_locked).map(place => place.words[place.chosen])
+}
+
+pub spec fn is_locked_word(places: [Place], spot: Spot) -> Bool {
+  places.get(spot.place) is some(place) and place.is_locked and place.chosen == spot.word
+}
+
+// The lines are the same, apart from the words of one place and which of those it uses.
+pub spec fn differs_only_at(before: [Place], after: [Place], at: Int) -> Bool {
+  after.size == before.size and every other, place in before {
+    if other == at { after[other].is_locked == place.is_locked } else { after[other] == place }
+  }
+}
+
 // A lock protects only the chosen word, so the alternatives of its place can still be edited.
 pub fn check_unlocked(places: [Place], spot: Spot) {
+  claim fails == is_locked_word(places, spot)
+
   place = places[spot.place]
   if place.is_locked and spot.word == place.chosen { fail Locked { place: spot.place } }
 }
 
 pub fn choose(edit places: List<Place>, spot: Spot) {
+  spec before = (old places)[spot.place]
+  claim locked_words(places) == locked_words(old places)
+  claim fails == (before.is_locked and spot.word != before.chosen)
+  claim if fails { places == old places }
+  claim differs_only_at(old places, places, spot.place) and places[spot.place].words == before.words
+  claim if succeeds { places[spot.place].chosen == spot.word }
+
   edit place = places[spot.place]
   if place.is_locked and spot.word != place.chosen { fail Locked { place: spot.place } }
   place.chosen = spot.word
@@ -30,6 +57,22 @@ pub fn choose(edit places: List<Place>, spot: Spot) {
 
 // Removing the chosen word chooses the first that's left. Removing the only word removes its place.
 pub fn remove(edit places: List<Place>, spot: Spot) {
+  require spot.place < places.size and spot.word < places[spot.place].words.size
+
+  spec before = (old places)[spot.place]
+  claim locked_words(places) == locked_words(old places)
+  claim fails == is_locked_word(old places, spot)
+  claim if fails {
+    places == old places
+  } else if before.words.size == 1 {
+    places == (old places).without(spot.place)
+  } else {
+    after = places[spot.place]
+    differs_only_at(old places, places, spot.place)
+      and after.words == before.words.without(spot.word)
+      and if spot.word == before.chosen { after.chosen == 0 } else { after.word() == before.word() }
+  }
+
   check_unlocked(places, spot)
   Place { words, chosen, is_locked } = places[spot.place]
   if words.size == 1 {
