@@ -24,6 +24,11 @@ pub spec fn fits(slots: [Slot], picks: [Candidate]) -> Bool {
 
 pub spec fn total_of(picks: [Candidate]) -> Int { picks.sum(pick => pick.value) }
 
+// The sum is on the same side of the goal as the other, and no further from it.
+pub spec fn is_as_near(sum: Int, other: Int, goal: Int) -> Bool {
+  other <= sum <= goal or goal <= sum <= other
+}
+
 // Returns at most `limit` ways to make the goal, starting with those that change least.
 pub fn find(slots: [Slot], goal: Int, limit: Size) -> Found {
   require limit > 0
@@ -33,31 +38,44 @@ pub fn find(slots: [Slot], goal: Int, limit: Size) -> Found {
   }
 
   claim if result is :nearest(ways) {
-    every way in ways { fits(slots, way) }
+    ways.size <= 2 and every way in ways { fits(slots, way) }
   }
 
-  // It settles for a miss only if no combination makes the goal.
-  claim if result is :nearest(_) {
+  // It settles for a miss only if no combination makes the goal, or comes nearer to it.
+  claim if result is :nearest(ways) {
     every picks: Picks {
-      if fits(slots, picks) { total_of(picks) != goal }
+      if fits(slots, picks) {
+        total_of(picks) != goal
+          and any way in ways { is_as_near(total_of(way), total_of(picks), goal) }
+      }
     }
   }
 
   sums = sums_from_each_slot(slots, goal)
   prove every picks: Picks {
-    if fits(slots, picks) and total_of(picks) == goal { sums[0].has(goal) }
+    if fits(slots, picks) { covers(sums[0], total_of(picks), goal) }
   } by {
     misses_no_sum(sums, slots, goal, picks, 0)
   }
 
   if sums[0].has(goal) { return :exact(ways_to_make(slots, sums, goal, limit)) }
+  :nearest(nearest_misses(slots, sums, goal))
+}
 
-  var misses = List<Picks>()
-  for sum in [sums[0].keys().filter(sum => sum < goal).max(), least_above(sums[0], goal)] {
-    if sum is some(near) { misses += ways_to_make(slots, sums, near, 1) }
+fn nearest_misses(slots: [Slot], sums: [Sums], goal: Int) -> List<Picks> {
+  proved require leads_to_zero(sums, slots) and not sums[0].has(goal)
+  claim result.size <= 2 and every way in result { fits(slots, way) }
+  claim every sum, _ in sums[0] {
+    any way in result { is_as_near(total_of(way), sum, goal) }
   }
 
-  :nearest(misses)
+  var misses = List<Picks>()
+  if greatest_below(sums[0], goal) is some(sum) {
+    misses.push(ways_to_make(slots, sums, sum, 1)[0])
+  }
+
+  if least_above(sums[0], goal) is some(sum) { misses.push(ways_to_make(slots, sums, sum, 1)[0]) }
+  misses
 }
 
 // Item `at` of the result has the sums of `slots[at..]`.
@@ -109,7 +127,21 @@ fn add_candidate(edit sums: Sums, candidate: Candidate, later: Sums) {
   }
 }
 
-fn least_above(sums: Sums, goal: Int) -> Int? { sums.keys().filter(sum => sum > goal).min() }
+fn least_above(sums: Sums, goal: Int) -> Int? {
+  claim if result is some(least) { sums.has(least) and least > goal }
+  claim every sum, _ in sums { sum <= goal or (result is some(least) and least <= sum) }
+
+  sums.keys().filter(sum => sum > goal).min()
+}
+
+fn greatest_below(sums: Sums, goal: Int) -> Int? {
+  claim if result is some(greatest) { sums.has(greatest) and greatest < goal }
+  claim every sum, _ in sums {
+    sum >= goal or (result is some(greatest) and greatest >= sum)
+  }
+
+  sums.keys().filter(sum => sum < goal).max()
+}
 
 fn Candidate.cost(self) -> Int {
   if @is_change { 1 } else { 0 }
@@ -183,11 +215,18 @@ spec fn invents_none(sums: Sums, slot: [Candidate], later: Sums) -> Bool {
   }
 }
 
+// A total past the goal may be left out in favor of a nearer one.
+spec fn covers(sums: Sums, total: Int, goal: Int) -> Bool {
+  if total <= goal {
+    sums.has(total)
+  } else {
+    any sum, _ in sums { goal < sum <= total }
+  }
+}
+
 spec fn follows(sums: Sums, slot: [Candidate], later: Sums, goal: Int) -> Bool {
   invents_none(sums, slot, later) and every candidate in slot {
-    every sum, _ in later {
-      sum + candidate.value > goal or sums.has(sum + candidate.value)
-    }
+    every sum, _ in later { covers(sums, sum + candidate.value, goal) }
   }
 }
 
@@ -210,8 +249,7 @@ spec fn is_on_course(partial: Partial, done: [Slot], later: Sums, total: Int) ->
 
 proof fn misses_no_sum(sums: [Sums], slots: [Slot], goal: Int, picks: [Candidate], at: Int) {
   require are_sums(sums, slots, goal) and fits(slots, picks) and 0 <= at <= slots.size
-  require total_of(picks[at..]) <= goal
-  claim sums[at].has(total_of(picks[at..]))
+  claim covers(sums[at], total_of(picks[at..]), goal)
   decreases slots.size - at
 
   if at < slots.size { misses_no_sum(sums, slots, goal, picks, at + 1) }

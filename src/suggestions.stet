@@ -1,7 +1,7 @@
 // Finds lines that make the year from the calligrapher's own alternatives.
-import ./commission { Commission, Place, is_countable, is_exact, line_worth }
+import ./commission { Commission, Place, excess, has_total, is_countable, is_exact, line_worth }
 import ./letters { ValueTable, knows_all, worth }
-import ./search { Candidate, Picks, Slot, fits, total_of }
+import ./search { Candidate, Picks, Slot, fits, is_as_near, total_of }
 
 // There may be billions of exact lines, so only this many are listed.
 pub const max_listed = 100
@@ -25,8 +25,15 @@ pub spec fn is_approved(line: Commission, job: Commission) -> Bool {
 }
 
 pub fn suggest(job: Commission) -> Suggestions {
+  claim (fails Obstacle.no_words) == job.places.is_empty()
+  claim (fails Obstacle.no_year) == (job.places.size > 0 and job.year is none)
+  claim if fails Obstacle.uncountable(at) {
+    job.places.get(at) is some(place)
+      and every id in 0..place.words.size { not may_use(job.values, place, id) }
+  }
+
   claim if succeeds {
-    every line in result.lines {
+    result.lines.size > 0 and every line in result.lines {
       is_approved(line, job) and is_countable(line.values, line.places)
     }
   }
@@ -38,14 +45,24 @@ pub fn suggest(job: Commission) -> Suggestions {
     }
   }
 
+  // For any approved line that can be counted, there's a suggestion on its side of the year that's
+  // at least as near.
+  claim every possible: Commission {
+    if is_approved(possible, job) and has_total(possible) and job.year is some(year) {
+      succeeds
+        and any line in result.lines { is_as_near(excess(line, year), excess(possible, year), 0) }
+    }
+  }
+
   if job.places.is_empty() { fail Obstacle.no_words }
   year = job.year else fail Obstacle.no_year
   slots = job.places.map(place => candidates(job.values, place))
   prove are_slots_of(slots, job)
   prove every possible: Commission {
-    if is_approved(possible, job) and is_exact(possible) {
+    if is_approved(possible, job) and has_total(possible) {
       fits(slots, picks_of(slots, possible.places))
-        and total_of(picks_of(slots, possible.places)) == year - job.adjusted_by()
+        and total_of(picks_of(slots, possible.places))
+          == line_worth(possible.values, possible.places)
     }
   } by {
     is_searched(slots, job, possible)
@@ -53,15 +70,24 @@ pub fn suggest(job: Commission) -> Suggestions {
 
   if slots.find_where(slot => slot.is_empty()) is some(at) { fail Obstacle.uncountable(at) }
 
-  ways = match search.find(slots, year - job.adjusted_by(), max_listed + 1) {
+  prove fits(slots, slots.map(slot => slot.first() else pick_of(slot, 0)))
+  goal = year - job.adjusted_by()
+  ways = match search.find(slots, goal, max_listed + 1) {
     :exact(found) | :nearest(found) => found
   }
 
-  Suggestions {
-    lines: ways.first_items(max_listed).map(picks => with_picks(job, picks)),
-    has_more: ways.size > max_listed,
-    left_out: count_left_out(job),
+  lines = ways.first_items(max_listed).map(picks => with_picks(job, picks))
+  prove ways.size > 0
+  prove every at, line in lines { excess(line, year) == total_of(ways[at]) - goal }
+  prove every picks: Picks {
+    if fits(slots, picks) {
+      any line in lines { is_as_near(excess(line, year), total_of(picks) - goal, 0) }
+    }
+  } by {
+    lists_nearest(lines, ways, year, goal, total_of(picks))
   }
+
+  Suggestions { lines, has_more: ways.size > max_listed, left_out: count_left_out(job) }
 }
 
 fn candidates(values: ValueTable, place: Place) -> Slot {
@@ -149,4 +175,20 @@ proof fn is_searched(slots: [Slot], job: Commission, line: Commission) {
 
   spec picks = picks_of(slots, line.places)
   totals_agree(line.values, line.places, picks)
+}
+
+// The list is only cut short if the ways are exact, so no nearer line is lost.
+proof fn lists_nearest(lines: [Commission], ways: [Picks], year: Int, goal: Int, total: Int) {
+  require 0 < lines.size <= ways.size and (lines.size == ways.size or total_of(ways[0]) == goal)
+  require every at, line in lines { excess(line, year) == total_of(ways[at]) - goal }
+  require total_of(ways[0]) == goal or any way in ways { is_as_near(total_of(way), total, goal) }
+  claim any line in lines { is_as_near(excess(line, year), total - goal, 0) }
+
+  spec at = if total_of(ways[0]) == goal {
+    0
+  } else {
+    ways.find_where(way => is_as_near(total_of(way), total, goal)) else 0
+  }
+
+  prove is_as_near(excess(lines[at], year), total - goal, 0)
 }
