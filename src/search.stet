@@ -24,6 +24,12 @@ pub spec fn fits(slots: [Slot], picks: [Candidate]) -> Bool {
 
 pub spec fn total_of(picks: [Candidate]) -> Int { picks.sum(pick => pick.value) }
 
+pub spec fn changes_of(picks: [Candidate]) -> Int { picks.count(pick => pick.is_change) }
+
+pub spec fn fewest_come_first(ways: [Picks]) -> Bool {
+  every at in 1..ways.size { changes_of(ways[at - 1]) <= changes_of(ways[at]) }
+}
+
 // The sum is on the same side of the goal as the other, and no further from it.
 pub spec fn is_as_near(sum: Int, other: Int, goal: Int) -> Bool {
   other <= sum <= goal or goal <= sum <= other
@@ -35,6 +41,12 @@ pub fn find(slots: [Slot], goal: Int, limit: Size) -> Found {
 
   claim if result is :exact(ways) {
     ways.size > 0 and every way in ways { fits(slots, way) and total_of(way) == goal }
+  }
+
+  claim if result is :exact(ways) {
+    fewest_come_first(ways) and every picks: Picks {
+      if fits(slots, picks) and total_of(picks) == goal { changes_of(ways[0]) <= changes_of(picks) }
+    }
   }
 
   claim if result is :nearest(ways) {
@@ -53,7 +65,7 @@ pub fn find(slots: [Slot], goal: Int, limit: Size) -> Found {
 
   sums = sums_from_each_slot(slots, goal)
   prove every picks: Picks {
-    if fits(slots, picks) { covers(sums[0], total_of(picks), goal) }
+    if fits(slots, picks) { covers(sums[0], total_of(picks), changes_of(picks), goal) }
   } by {
     misses_no_sum(sums, slots, goal, picks, 0)
   }
@@ -103,7 +115,7 @@ fn add_slot(slot: Slot, later: Sums, goal: Int) -> Sums {
   for at, candidate in slot {
     invariant invents_none(sums, slot, later)
     invariant every done in slot[..at] {
-      every sum, _ in later { sums.has(sum + done.value) }
+      every sum, changes in later { makes(sums, sum + done.value, changes + done.cost()) }
     }
 
     add_candidate(edit sums, candidate, later)
@@ -116,9 +128,14 @@ fn add_slot(slot: Slot, later: Sums, goal: Int) -> Sums {
 }
 
 fn add_candidate(edit sums: Sums, candidate: Candidate, later: Sums) {
-  claim every sum, _ in sums { (old sums).has(sum) or later.has(sum - candidate.value) }
-  claim every sum, _ in old sums { sums.has(sum) }
-  claim every sum, _ in later { sums.has(sum + candidate.value) }
+  claim every sum, changes in sums {
+    (old sums).get(sum) == changes or is_made_with(candidate, later, sum, changes)
+  }
+
+  claim every sum, changes in old sums { makes(sums, sum, changes) }
+  claim every sum, changes in later {
+    makes(sums, sum + candidate.value, changes + candidate.cost())
+  }
 
   for sum, later_changes in later {
     changes = later_changes + candidate.cost()
@@ -155,16 +172,21 @@ data Partial { picks: Picks, rest: Int, changes: Int, fewest: Int }
 // starts.
 fn ways_to_make(slots: [Slot], sums: [Sums], total: Int, limit: Size) -> List<Picks> {
   proved require leads_to_zero(sums, slots) and sums[0].has(total) and limit > 0
-  claim result.size > 0
+  claim result.size > 0 and changes_of(result[0]) <= sums[0][total] and fewest_come_first(result)
   claim every way in result { fits(slots, way) and total_of(way) == total }
 
-  var partials: List<Partial> = [Partial { picks: [], rest: total, changes: 0, fewest: 0 }]
+  fewest = sums[0][total]
+  var partials: List<Partial> = [Partial { picks: [], rest: total, changes: 0, fewest }]
   for at, slot in slots {
-    invariant partials.size > 0
+    invariant partials.size > 0 and partials[0].fewest <= fewest
+    invariant every next in 1..partials.size { partials[next - 1].fewest <= partials[next].fewest }
     invariant every partial in partials { is_on_course(partial, slots[..at], sums[at], total) }
 
     partials = extend_all(partials, slot, sums[at + 1])
+    prove any partial in partials { partial.fewest <= fewest }
+    prove every partial in partials { is_on_course(partial, slots[..at + 1], sums[at + 1], total) }
     partials.sort_by(partial => partial.fewest)
+    prove partials[0].fewest <= fewest
     partials.truncate(limit)
   }
 
@@ -174,9 +196,10 @@ fn ways_to_make(slots: [Slot], sums: [Sums], total: Int, limit: Size) -> List<Pi
 // Extends each partial by each candidate that leaves a sum which the later slots can make.
 fn extend_all(partials: [Partial], slot: Slot, later: Sums) -> List<Partial> {
   claim every longer in result {
-    later.has(longer.rest) and any partial in partials {
+    later.get(longer.rest) == longer.fewest - longer.changes and any partial in partials {
       any candidate in slot {
         longer.picks == partial.picks + [candidate]
+          and longer.changes == partial.changes + candidate.cost()
           and longer.rest == partial.rest - candidate.value
       }
     }
@@ -184,7 +207,11 @@ fn extend_all(partials: [Partial], slot: Slot, later: Sums) -> List<Partial> {
 
   claim every partial in partials {
     every candidate in slot {
-      if later.has(partial.rest - candidate.value) { result.size > 0 }
+      if later.get(partial.rest - candidate.value) is some(changes) {
+        any longer in result {
+          longer.fewest == partial.changes + candidate.cost() + changes
+        }
+      }
     }
   }
 
@@ -205,20 +232,29 @@ fn extend_all(partials: [Partial], slot: Slot, later: Sums) -> List<Partial> {
 // The rest of this file is for the proofs.
 
 spec fn is_only_zero(sums: Sums) -> Bool {
-  sums.has(0) and every sum, _ in sums { sum == 0 }
+  sums.get(0) == 0 and every sum, _ in sums { sum == 0 }
+}
+
+spec fn is_made_with(candidate: Candidate, later: Sums, sum: Int, changes: Int) -> Bool {
+  later.get(sum - candidate.value) == changes - candidate.cost()
 }
 
 // Each of the sums can be made from a candidate and a later sum.
 spec fn invents_none(sums: Sums, slot: [Candidate], later: Sums) -> Bool {
-  every sum, _ in sums {
-    any candidate in slot { later.has(sum - candidate.value) }
+  every sum, changes in sums {
+    any candidate in slot { is_made_with(candidate, later, sum, changes) }
   }
 }
 
+// The total can be made with at most this many changes.
+spec fn makes(sums: Sums, total: Int, changes: Int) -> Bool {
+  sums.get(total) is some(fewest) and fewest <= changes
+}
+
 // A total past the goal may be left out in favor of a nearer one.
-spec fn covers(sums: Sums, total: Int, goal: Int) -> Bool {
+spec fn covers(sums: Sums, total: Int, changes: Int, goal: Int) -> Bool {
   if total <= goal {
-    sums.has(total)
+    makes(sums, total, changes)
   } else {
     any sum, _ in sums { goal < sum <= total }
   }
@@ -226,7 +262,9 @@ spec fn covers(sums: Sums, total: Int, goal: Int) -> Bool {
 
 spec fn follows(sums: Sums, slot: [Candidate], later: Sums, goal: Int) -> Bool {
   invents_none(sums, slot, later) and every candidate in slot {
-    every sum, _ in later { covers(sums, sum + candidate.value, goal) }
+    every sum, changes in later {
+      covers(sums, sum + candidate.value, changes + candidate.cost(), goal)
+    }
   }
 }
 
@@ -244,12 +282,13 @@ spec fn are_sums(sums: [Sums], slots: [Slot], goal: Int) -> Bool {
 spec fn is_on_course(partial: Partial, done: [Slot], later: Sums, total: Int) -> Bool {
   fits(done, partial.picks)
     and total_of(partial.picks) + partial.rest == total
-    and later.has(partial.rest)
+    and partial.changes == changes_of(partial.picks)
+    and later.get(partial.rest) == partial.fewest - partial.changes
 }
 
 proof fn misses_no_sum(sums: [Sums], slots: [Slot], goal: Int, picks: [Candidate], at: Int) {
   require are_sums(sums, slots, goal) and fits(slots, picks) and 0 <= at <= slots.size
-  claim covers(sums[at], total_of(picks[at..]), goal)
+  claim covers(sums[at], total_of(picks[at..]), changes_of(picks[at..]), goal)
   decreases slots.size - at
 
   if at < slots.size { misses_no_sum(sums, slots, goal, picks, at + 1) }

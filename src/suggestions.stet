@@ -1,7 +1,7 @@
 // Finds lines that make the year from the calligrapher's own alternatives.
 import ./commission { Commission, Place, excess, has_total, is_countable, is_exact, line_worth }
 import ./letters { ValueTable, knows_all, worth }
-import ./search { Candidate, Picks, Slot, fits, is_as_near, total_of }
+import ./search { Candidate, Picks, Slot, changes_of, fits, is_as_near, total_of }
 
 // There may be billions of exact lines, so only this many are listed.
 pub const max_listed = 100
@@ -22,6 +22,11 @@ pub spec fn is_approved(line: Commission, job: Commission) -> Bool {
         and line.places[at].is_locked == place.is_locked
         and (not place.is_locked or line.places[at].chosen == place.chosen)
     }
+}
+
+// The number of places where the line uses another word than the commission does.
+pub spec fn changes_from(job: Commission, line: Commission) -> Int {
+  range_list(0, job.places.size).count(at => line.places.get(at)?.chosen != job.places[at].chosen)
 }
 
 pub fn suggest(job: Commission) -> Suggestions {
@@ -45,6 +50,17 @@ pub fn suggest(job: Commission) -> Suggestions {
     }
   }
 
+  // No exact line changes fewer words than the first, and the others follow in order.
+  claim every possible: Commission {
+    if is_approved(possible, job) and is_exact(possible) {
+      succeeds
+        and changes_from(job, result.lines[0]) <= changes_from(job, possible)
+        and every at in 1..result.lines.size {
+          changes_from(job, result.lines[at - 1]) <= changes_from(job, result.lines[at])
+        }
+    }
+  }
+
   // For any approved line that can be counted, there's a suggestion on its side of the year that's
   // at least as near.
   claim every possible: Commission {
@@ -61,6 +77,7 @@ pub fn suggest(job: Commission) -> Suggestions {
   prove every possible: Commission {
     if is_approved(possible, job) and has_total(possible) {
       fits(slots, picks_of(slots, possible.places))
+        and changes_of(picks_of(slots, possible.places)) == changes_from(job, possible)
         and total_of(picks_of(slots, possible.places))
           == line_worth(possible.values, possible.places)
     }
@@ -78,6 +95,7 @@ pub fn suggest(job: Commission) -> Suggestions {
 
   lines = ways.first_items(max_listed).map(picks => with_picks(job, picks))
   prove ways.size > 0
+  prove every at, line in lines { changes_from(job, line) == changes_of(ways[at]) }
   prove every at, line in lines { excess(line, year) == total_of(ways[at]) - goal }
   prove every picks: Picks {
     if fits(slots, picks) {
@@ -109,6 +127,7 @@ fn with_picks(job: Commission, picks: Picks) -> Commission {
   proved require every at, pick in picks { stands_for(pick, job.values, job.places[at]) }
   claim is_approved(result, job) and is_countable(result.values, result.places)
   claim line_worth(result.values, result.places) == total_of(picks)
+  claim changes_from(job, result) == changes_of(picks)
 
   places = List.filled_by(job.places.size, at => Place { ..job.places[at], chosen: picks[at].id })
   Commission { ..job, places }
@@ -129,6 +148,7 @@ spec fn may_use(values: ValueTable, place: Place, id: Int) -> Bool {
 
 spec fn stands_for(candidate: Candidate, values: ValueTable, place: Place) -> Bool {
   may_use(values, place, candidate.id)
+    and candidate.is_change == (candidate.id != place.chosen)
     and candidate.value == worth(values, place.words[candidate.id].letters)
 }
 
@@ -165,6 +185,15 @@ proof fn totals_agree(values: ValueTable, places: [Place], picks: [Candidate]) {
   claim line_worth(values, places) == total_of(picks)
 }
 
+proof fn changes_agree(job: Commission, line: Commission, picks: [Candidate]) {
+  require picks.size == job.places.size and picks.size == line.places.size
+  require every at, pick in picks {
+    pick.is_change == (line.places[at].chosen != job.places[at].chosen)
+  }
+
+  claim changes_from(job, line) == changes_of(picks)
+}
+
 // Each line that the calligrapher would accept is one of the combinations that the search covers.
 proof fn is_searched(slots: [Slot], job: Commission, line: Commission) {
   require are_slots_of(slots, job)
@@ -172,8 +201,10 @@ proof fn is_searched(slots: [Slot], job: Commission, line: Commission) {
     and is_countable(line.values, line.places)
   claim fits(slots, picks_of(slots, line.places))
   claim total_of(picks_of(slots, line.places)) == line_worth(line.values, line.places)
+  claim changes_of(picks_of(slots, line.places)) == changes_from(job, line)
 
   spec picks = picks_of(slots, line.places)
+  changes_agree(job, line, picks)
   totals_agree(line.values, line.places, picks)
 }
 
