@@ -1,56 +1,170 @@
 // The sheet that shows the client what each letter contributes.
 import printf { replace_control_chars }
 import unicode
-import ./commission { Commission }
-import ./letters
+import ./commission { Commission, Word, has_total, is_countable, is_exact, line_worth }
+import ./letters { ValueTable, knows_all, worth }
 import ./phrases
+
+// The cells of one line of the sheet.
+type Row = List<Text>
+
+const column_titles: Row = ["Word", "Letter", "Value", "Word total", "Running total"]
 
 // A line that isn't exact gets a sheet too, which says so.
 pub fn render(job: Commission) -> Text {
-  var heading: List<List<Text>> = [["Year", phrases.number(job.year)], ["Line", phrases.line(job)]]
-  if not job.client.is_empty() { heading.insert(0, ["Client", job.client]) }
-  conclusion: List<List<Text>> = [
+  sections: List<Text> = [
+    "CHRONOGRAM PROOF SHEET\n",
+    aligned(heading(job), [:left, :left]),
+    aligned([column_titles] + letter_rows(job), [:left, :left, :right, :right, :right]),
+    aligned(conclusion(job), [:left, :left]),
+  ]
+  sections.join("\n")
+}
+
+fn heading(job: Commission) -> List<Row> {
+  var rows: List<Row> = [["Year", phrases.number(job.year)], ["Line", phrases.line(job)]]
+  if not job.client.is_empty() { rows.insert(0, ["Client", job.client]) }
+  rows
+}
+
+fn conclusion(job: Commission) -> List<Row> {
+  claim (any row in result { row is ["Result", said] and said.starts_with("Exact") })
+    == is_exact(job)
+  claim any row in result {
+    row is ["Letters", cell] and shows(cell, has_total(job), line_worth(job.values, job.places))
+  }
+
+  claim result.has(["Adjustment", phrases.adjustment(job.adjustment)])
+  claim result.has(["Total", phrases.total(job)])
+
+  [
     ["Letters", phrases.number(job.letter_total())],
     ["Adjustment", phrases.adjustment(job.adjustment)],
     ["Total", phrases.total(job)],
     ["Year", phrases.number(job.year)],
     ["Result", phrases.verdict(job)],
   ]
+}
 
-  sections: List<Text> = [
-    "CHRONOGRAM PROOF SHEET\n",
-    aligned(heading, [:left, :left]),
-    aligned(letter_rows(job), [:left, :left, :right, :right, :right]),
-    aligned(conclusion, [:left, :left]),
-  ]
-  sections.join("\n")
+// Each word's rows come after an empty one.
+fn letter_rows(job: Commission) -> List<Row> {
+  // A client who reads down the sheet finds the line's letters, and their values make its total.
+  claim letter_column(result) == job.places.flat_map(place => place.words[place.chosen].letters)
+  claim if has_total(job) {
+    value_column_sum(result) == line_worth(job.values, job.places)
+  }
+
+  var rows = List<Row>()
+  for at, block in rows_by_word(job) {
+    invariant letter_column(rows)
+      == job.places[..at].flat_map(place => place.words[place.chosen].letters)
+    invariant value_column_sum(rows) == line_worth(job.values, job.places[..at])
+
+    rows.push([])
+    rows += block
+  }
+
+  rows
+}
+
+// Each word carries on from the running total that the worksheet shows for the word before it.
+fn rows_by_word(job: Commission) -> List<List<Row>> {
+  claim result.size == job.places.size
+  claim every at, place in job.places {
+    word = place.words[place.chosen]
+    earlier = job.places[..at]
+    spells_out(result[at], job.values, word)
+      and carries_on(
+        result[at],
+        job.values,
+        word,
+        is_countable(job.values, earlier),
+        line_worth(job.values, earlier),
+      )
+  }
+
+  totals = job.running_totals()
+  List.filled_by(job.places.size, at => {
+    word_rows(job.values, job.places[at].word(), if at == 0 { 0 } else { totals.get(at - 1) })
+  })
 }
 
 // A word's title is on the row of its first letter, and its total on the row of its last.
-fn letter_rows(job: Commission) -> List<List<Text>> {
-  var rows: List<List<Text>> = [["Word", "Letter", "Value", "Word total", "Running total"]]
-  var running: Int? = 0
-  for place in job.places {
-    word = place.word()
-    rows.push([])
-    for at, name in word.letters {
-      value = letters.sum_of(job.values, [name])
-      running = if running is some(before) { value.map(known => before + known) } else { none }
-      is_last = at == word.letters.size - 1
-      rows.push([
-        if at == 0 { word.title() } else { "" },
-        name,
-        phrases.number(value),
-        if is_last { phrases.number(letters.sum_of(job.values, word.letters)) } else { "" },
-        phrases.number(running),
-      ])
+fn word_rows(values: ValueTable, word: Word, carried: Int?) -> List<Row> {
+  claim spells_out(result, values, word)
+  claim carries_on(result, values, word, carried is not none, carried else 0)
+
+  var rows = List<Row>(), running = carried
+  for at, name in word.letters {
+    invariant rows.size == at
+    invariant (running is not none)
+      == (carried is not none and knows_all(values, word.letters[..at]))
+    invariant if running is some(sum) {
+      sum == (carried else 0) + worth(values, word.letters[..at])
     }
+
+    invariant every done, row in rows { is_row_of(row, values, word, done) }
+    invariant carries_on(rows, values, word, carried is not none, carried else 0)
+
+    value = letters.sum_of(values, [name])
+    running = if running is some(before) { value.map(known => before + known) } else { none }
+    is_last = at == word.letters.size - 1
+    rows.push([
+      if at == 0 { word.title() } else { "" },
+      name,
+      phrases.number(value),
+      if is_last { phrases.number(letters.sum_of(values, word.letters)) } else { "" },
+      phrases.number(running),
+    ])
   }
 
   rows
 }
 
 // A line break or a direction mark in a name could make the sheet seem to say something else.
-fn aligned(rows: [List<Text>], alignments: [unicode.Align]) -> Text {
+fn aligned(rows: [Row], alignments: [unicode.Align]) -> Text {
   unicode.format_table(rows.map(row => row.map(cell => replace_control_chars(cell))), alignments)
 }
+
+// The rest of this file is for the claims.
+
+// The cell reads as the number if that's known, and otherwise is a question mark.
+spec fn shows(cell: Str, is_known: Bool, number: Int) -> Bool {
+  if is_known { cell.to_int() == number } else { cell == "?" }
+}
+
+// The row has this letter's name and value, and the word's total if it's the last letter.
+spec fn is_row_of(row: Row, values: ValueTable, word: Word, at: Int) -> Bool {
+  row.size == 5
+    and word.letters.get(at) is some(name)
+    and row[1] == name
+    and shows(row[2], values.has(name), values.get(name) else 0)
+    and if at == word.letters.size - 1 {
+      shows(row[3], knows_all(values, word.letters), worth(values, word.letters))
+    } else {
+      row[3] == ""
+    }
+}
+
+spec fn spells_out(rows: [Row], values: ValueTable, word: Word) -> Bool {
+  rows.size == word.letters.size and every at, row in rows { is_row_of(row, values, word, at) }
+}
+
+// Each running total is `start` plus the letters so far, unless any of that is unknown.
+spec fn carries_on(
+  rows: [Row],
+  values: ValueTable,
+  word: Word,
+  is_known: Bool,
+  start: Int,
+) -> Bool {
+  rows.size <= word.letters.size and every at, row in rows {
+    so_far = word.letters[..at + 1]
+    row.size == 5
+      and shows(row[4], is_known and knows_all(values, so_far), start + worth(values, so_far))
+  }
+}
+
+spec fn letter_column(rows: [Row]) -> [Text] { rows.filter_map(row => row.get(1)) }
+
+spec fn value_column_sum(rows: [Row]) -> Int { rows.sum(row => row.get(2)?.to_int() else 0) }

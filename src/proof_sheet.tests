@@ -1,5 +1,6 @@
-import ./commission { Adjustment, Amount, Place, Word }
-import ./letters { Value }
+import ./commission { Adjustment, Amount, Place, Year }
+import ./letters { Name, Value }
+import ./model
 import ./samples { commission_of, conquest }
 
 test "a whole sheet" {
@@ -73,4 +74,68 @@ test "a client who adds up the sheet gets its total" (words: Words, amount: Amou
 
   expect shown == words.flat_map(values => values.map(value => Int(value)))
   expect cells(job).any(row => row.first() == "Total" and row.last() == "{shown.sum() + amount}")
+}
+
+// The sheet's lines, with single spaces between their cells. No word here has a reading.
+fn expected_lines(job: Commission) -> List<Text> {
+  words = model.words_of(job)
+  var lines: List<Text> = [
+    "CHRONOGRAM PROOF SHEET",
+    "Year {model.shown(job.year)}",
+    "Line{words.map(word => " {word.letters.join("-")}").join("")}",
+    "Word Letter Value Word total Running total",
+  ]
+
+  var so_far = List<Name>()
+  for word in words {
+    for at, name in word.letters {
+      so_far.push(name)
+      var row: List<Text> = [name, model.shown(job.values.get(name))]
+      if at == 0 { row.insert(0, word.letters.join("-")) }
+      if at + 1 == word.letters.size { row.push(model.shown(model.sum(job, word.letters))) }
+      lines.push("{row.join(" ")} {model.shown(model.sum(job, so_far))}")
+    }
+  }
+
+  lines + [
+    "Letters {model.shown(model.letter_total(job))}",
+    "Adjustment {model.shown_adjustment(job)}",
+    "Total {model.shown_total(job)}",
+    "Year {model.shown(job.year)}",
+    "Result {model.shown_verdict(job)}",
+  ]
+}
+
+type Letter = elif | be | cim | dal | he | vav
+type DrawnWord = List<Letter> where 1 <= it.size <= 4
+type DrawnPlace = List<DrawnWord> where 1 <= it.size <= 3
+type DrawnLine = List<(DrawnPlace, u8)> where it.size <= 4
+
+// The table has a value for every Letter but vav.
+fn drawn_commission(line: DrawnLine, values: [Value; 5], amount: Amount?) -> Commission {
+  Commission {
+    values: Map.of(Letter.all[..5], letter => (Name(letter.name), values[Int(letter)])),
+    places: line.map(((words, choice)) => Place {
+      words: words.map(word => samples.word(word.map(letter => letter.name).join(" "))),
+      chosen: choice % words.size,
+    }),
+    adjustment: amount.map(stated => Adjustment { amount: stated }),
+  }
+}
+
+test "every cell of the sheet agrees with a plain count" (
+  line: DrawnLine,
+  values: [Value; 5],
+  amount: Amount?,
+  any_year: Year,
+) {
+  drawn = drawn_commission(line, values, amount)
+
+  // The year that the line would make if an unknown letter were counted as zero.
+  tempting = model.names_of(drawn).sum(name => drawn.values.get(name) else 0) + (amount else 0)
+  for year in [none, any_year, Year.of(tempting - 1), Year.of(tempting), Year.of(tempting + 1)] {
+    job = Commission { ..drawn, year }
+    expect cells(job).filter(row => not row.is_empty()).map(row => row.join(" "))
+      == expected_lines(job)
+  }
 }
