@@ -1,4 +1,6 @@
 // A Session runs the view with no terminal.
+import ./commission { Adjustment, Amount, Place, Word }
+import ./model
 import ./samples { commission_of, conquest }
 
 const down = "\x1b[B"
@@ -186,6 +188,8 @@ test "f says why it can't search" {
   expect desk.shows("Enter the year first.")
   desk.press("y2\r\rf")
   expect desk.shows("Place 2 can't be counted")
+  desk.press("xxf")
+  expect desk.shows("Enter the wording first.")
 }
 
 test "u undoes one change at a time" {
@@ -199,7 +203,8 @@ test "u undoes one change at a time" {
   expect desk.app.job == job and desk.shows("There's nothing to undo.")
 }
 
-// Typing these into whatever is on the screen reaches every page and every form.
+// Typing these into whatever is on the screen reaches every page and every form. Spaces separate
+// the keys. The longer runs finish a form or a search, which single keys seldom do.
 const any_keys: List<Text> = [
   "n",
   "i",
@@ -213,36 +218,193 @@ const any_keys: List<Text> = [
   "v",
   "u",
   "\r",
-  "\r\r",
+  "\r \r",
   "\t",
   down,
   "\x1b[A",
   escape,
-  "be",
+  "b e",
   "3",
+  "n b e \r \r",
+  "i z e \r \r",
+  "a h e \r \r",
+  "e , b e \r \r",
+  "+ - 2 \r \r",
+  "{down} \r",
+  "{down} {down} {down}",
+  "{escape} f {down}",
+  "{escape} f \r",
 ]
 
-test "whatever is typed, the verdict is honest and undo leads back" (choices: List<u8>) {
-  job = commission_of(6, ["elif / cim / hemze", "!be / dal", "elif / cim"])
-  var desk = Desk(job)
-  for choice in choices.first_items(40) {
-    desk.press(any_keys[choice % any_keys.size])
-    now = desk.app.job
-    names = now.places.flat_map(place => place.words[place.chosen].letters)
-    values = names.filter_map(name => now.values.get(name))
-    is_exact = not names.is_empty()
-      and values.size == names.size
-      and now.year == values.sum() + (now.adjustment?.amount else 0)
-    if desk.app.form is none and desk.app.page is not :suggestions(_) {
-      expect desk.shows("Exact") == is_exact
-      expect desk.shows("Stated") == (now.adjustment is not none)
+fn locked_in(job: Commission) -> List<Word> {
+  job.places.filter(place => place.is_locked).map(place => place.words[place.chosen])
+}
+
+// Every line that the calligrapher would accept.
+fn approved_lines(job: Commission) -> List<List<Place>> {
+  var lines: List<List<Place>> = [[]]
+  for place in job.places {
+    choices = List
+      .filled_by(place.words.size, chosen => Place { ..place, chosen })
+      .filter(choice => not place.is_locked or choice == place)
+    lines = lines.flat_map(line => choices.map(choice => line + [choice]))
+  }
+
+  lines
+}
+
+fn spot_of_row(job: Commission, row: Size) -> Spot? {
+  var word = row
+  for at, place in job.places {
+    if word < place.words.size { return Spot { place: at, word } }
+    word -= place.words.size
+  }
+
+  none
+}
+
+// What a key should make of the commission, on the worksheet with this word selected.
+fn after_word_key(before: Commission, spot: Spot, key: Str) -> Commission {
+  var job = copy before
+  edit place = job.places[spot.place]
+  is_chosen = place.chosen == spot.word
+  match key {
+    "l" => place.is_locked = not place.is_locked
+    "\r" if not place.is_locked => place.chosen = spot.word
+    "x" if place.is_locked and is_chosen => {}
+    "x" if place.words.size == 1 => job.places.remove(spot.place)
+    "x" => {
+      if is_chosen { place.chosen = 0 } else if place.chosen > spot.word { place.chosen -= 1 }
+      place.words.remove(spot.word)
     }
+    else => {}
+  }
+
+  job
+}
+
+fn form_for_word_key(job: Commission, spot: Spot, key: Str) -> Purpose? {
+  place = job.places[spot.place]
+  match key {
+    "n" => :new_place(spot.place + 1)
+    "i" => :new_place(spot.place)
+    "a" => :alternative(spot.place)
+    "e" if not place.is_locked or place.chosen != spot.word => :word(spot)
+    "y" => :year_and_client
+    "+" => :adjustment
+    else => none
+  }
+}
+
+// Takes back the one thing that a form was for, which should leave the commission as it was.
+fn without_edit(after: Commission, purpose: Purpose, before: Commission) -> Commission {
+  var job = copy after
+  match purpose {
+    :new_place(at) => job.places.remove(at)
+    :alternative(at) => _ = job.places[at].words.pop()
+    :word(spot) =>
+      job.places[spot.place].words[spot.word] = before.places[spot.place].words[spot.word]
+    :year_and_client => (job.year, job.client) = (before.year, before.client)
+    :adjustment => job.adjustment = before.adjustment
+    :new_letter | :letter(_) => job.values = before.values
+  }
+
+  job
+}
+
+// Checks any key but undo.
+fn check_change(before: App, key: Str, after: App) {
+  if key != "l" { expect locked_in(after.job) == locked_in(before.job) }
+  if before.form is some(open) {
+    is_submitted = key == "\r" and after.form is none
+    rest = if is_submitted { without_edit(after.job, open.purpose, before.job) } else { after.job }
+    expect rest == before.job
+  } else if before.page is :worksheet and spot_of_row(before.job, before.word_row) is some(spot) {
+    expect after.job == after_word_key(before.job, spot, key)
+    expect after.form?.purpose == form_for_word_key(before.job, spot, key)
+  } else if before.page is :suggestions(found) and key == "\r" {
+    expect after.job
+      == Commission { ..before.job, places: found.lines[before.suggestion_row].places }
+    expect approved_lines(before.job).has(after.job.places)
+  } else if before.page is :values and key == "x" {
+    expect after.job == Commission { ..before.job, values: after.job.values }
+  } else {
+    expect after.job == before.job
+  }
+}
+
+fn expected_total(job: Commission) -> Text {
+  "Total {model.shown_total(job)} {model.shown_verdict(job)}"
+}
+
+fn Desk.check_suggestions(edit self, found: Suggestions) {
+  job = copy @app.job
+  count = approved_lines(job).count(places => model.is_exact(Commission { ..job, places }))
+  expect @shows("Exact") == (count > 0)
+  expect @shows(match count {
+    0 => "│No choice of your words makes the year."
+    1 => "│1 line makes the year."
+    2..=100 => "│{count} lines make the year."
+    else => "│More than 100 lines make the year."
+  })
+
+  line = found.lines[@app.suggestion_row]
+  changes = List.filled_by(job.places.size, at => at).count(at => line.places[at] != job.places[at])
+  expect @selected() == squeezed(
+    "{phrases.line(line)} {changes.with_noun("change", "changes")} {expected_total(line)}"
+  )
+}
+
+fn Desk.check_screen(edit self) {
+  job = copy @app.job
+  if copy @app.page is :suggestions(found) {
+    @check_suggestions(found)
+  } else if not model.is_exact(job) {
+    expect not @shows("Exact")
+  }
+
+  // A form may cover these.
+  if @app.form is none {
+    expect squeezed(@render().text()).contains("{expected_total(job)} ─")
+    expect @shows(model.shown_adjustment(job))
+    expect @shows("Stated") == (job.adjustment is not none)
+  }
+}
+
+type SmallAmount = Amount where -3 <= it <= 3
+
+test "whatever is typed, the screen is honest, other words stay, and undo leads back" (
+  choices: List<u8>,
+  stated: SmallAmount?,
+) {
+  var job = commission_of(6, ["elif / cim / hemze", "!be / dal", "elif / cim"])
+  job.adjustment = stated.map(amount => Adjustment { amount })
+  var desk = Desk(job), history = List<Commission>()
+  for choice in choices.first_items(40) {
+    for key in any_keys[choice % any_keys.size].split(' ') {
+      before = copy desk.app
+      desk.press(key)
+      if key == "u" and before.form is none and before.page is not :suggestions(_) {
+        expect desk.app.job == (history.pop() else job)
+      } else {
+        check_change(before, key, desk.app)
+        if desk.app.job != before.job { history.push(before.job) }
+      }
+    }
+
+    desk.check_screen()
   }
 
   desk.press(escape)
   desk.press(escape)
-  desk.press("u".repeat(desk.app.versions.size))
+  desk.press("u".repeat(history.size))
   expect desk.app.job == job
+}
+
+test "f says if there are more lines than it lists" {
+  var desk = Desk(commission_of(14, List.filled(7, "be / pe")))
+  desk.press("f")
+  expect desk.shows("More than 100 lines make the year. Here are 100 that change least.")
 }
 
 test "every page can be drawn on a screen of any size" (columns: u8, rows: u8) {
