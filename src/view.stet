@@ -68,7 +68,9 @@ fn standing(job: Commission) {
 }
 
 fn total_and_verdict(job: Commission) {
-  ui.text("Total {phrases.total(job)}   {phrases.verdict(job)}", style: verdict_style(job))
+  // If these two words wrapped, a form could cover the first and leave "exact" showing.
+  verdict = phrases.verdict(job).replace("Not exact", "Not\u{a0}exact")
+  ui.text("Total {phrases.total(job)}   {verdict}", style: verdict_style(job))
 }
 
 fn verdict_style(job: Commission) -> Style {

@@ -1,4 +1,5 @@
 // A Session runs the view with no terminal.
+import unicode
 import ./commission { Adjustment, Amount, Place, Word }
 import ./model
 import ./samples { commission_of, conquest }
@@ -19,7 +20,7 @@ fn Desk.press(edit self, keys: Str) {
   _ = @render()
 }
 
-fn squeezed(text: Str) -> Text { text.words().list().join(" ") }
+fn squeezed(text: Str) -> Text { unicode.words(text).map(word => Text(word)).join(" ") }
 
 // Whether a row of the screen has this text, however its words are spaced.
 fn Desk.shows(edit self, text: Str) -> Bool {
@@ -407,8 +408,53 @@ test "f says if there are more lines than it lists" {
   expect desk.shows("More than 100 lines make the year. Here are 100 that change least.")
 }
 
-test "every page can be drawn on a screen of any size" (columns: u8, rows: u8) {
-  var desk = Desk(conquest())
-  desk.session.resize((Int(columns), Int(rows)))
-  desk.press(each("", "v", "f", "e"))
+// The conquest's letters make 857. With 23 added or subtracted, they make 880 or 834, and those
+// numbers appear nowhere else below the heading.
+type Case = plain | plain_miss | added | added_miss | subtracted | unknown_letter
+
+fn Case.job(self) -> Commission {
+  adding = Commission { ..conquest(), adjustment: Adjustment { amount: 23 } }
+  match self {
+    :plain => conquest()
+    :plain_miss => Commission { ..conquest(), year: 856 }
+    :added => Commission { ..adding, year: 880 }
+    :added_miss => Commission { ..adding, year: 881 }
+    :subtracted => Commission { ..conquest(), year: 834, adjustment: Adjustment { amount: -23 } }
+    :unknown_letter => commission_of(857, ["be lam dal te", "tı ye be te hemze"])
+  }
+}
+
+// A small screen may leave things out, but what it does show mustn't mislead.
+fn check_size(job: Commission, keys: Str, columns: Int, rows: Int) {
+  var desk = Desk(job)
+  desk.session.resize((columns, rows))
+  desk.press(keys)
+  shown = squeezed(desk.render().text().cut('\n').1 else "")
+  if not model.is_exact(job) {
+    expect not shown.contains("Exact") and not shown.contains("line makes")
+  }
+
+  expect shown.count("exact") <= shown.count("Not")
+  if job.adjustment is not none
+      and (shown.contains("Exact") or shown.contains(model.shown(model.total(job)))) {
+    expect shown.contains("23")
+  }
+
+  if columns >= 40 and rows >= 16 and desk.app.form is none {
+    expect shown.contains("{model.shown_adjustment(job)} {expected_total(job)} ─")
+  }
+}
+
+test "no page misleads on a screen of any size" (case: Case, columns: u8, rows: u8) {
+  check_size(case.job(), each("", "v", "f", "e"), Int(columns), Int(rows))
+}
+
+// Drawn sizes are seldom in the narrow band where the verdict wraps or is cut off.
+test "no page misleads on a cramped screen" {
+  job = each(Case.added, :added_miss).job()
+  check_size(job, each("", "f", "e"), each(12, 20, 30, 40), each(6..=24))
+}
+
+test "a form can't cover just the Not of Not exact" {
+  check_size(Case.plain_miss.job(), "e", 17, 23)
 }
