@@ -67,10 +67,14 @@ fn standing(job: Commission) {
   ui.separator()
 }
 
+// If "Not exact" wrapped, a form could cover its start and leave "exact" showing. So it has a
+// no-break space, and it starts a row of its own if it's wider than one.
 fn total_and_verdict(job: Commission) {
-  // If these two words wrapped, a form could cover the first and leave "exact" showing.
   verdict = phrases.verdict(job).replace("Not exact", "Not\u{a0}exact")
-  ui.text("Total {phrases.total(job)}   {verdict}", style: verdict_style(job))
+  ui.with_size(height: :fit, (columns, _) => {
+    gap = if columns < "Not exact:".size { "\n" } else { "   " }
+    ui.text("Total {phrases.total(job)}{gap}{verdict}", style: verdict_style(job))
+  })
 }
 
 fn verdict_style(job: Commission) -> Style {

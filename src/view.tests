@@ -455,6 +455,8 @@ test "no page misleads on a cramped screen" {
   check_size(job, each("", "f", "e"), each(12, 20, 30, 40), each(6..=24))
 }
 
-test "a form can't cover just the Not of Not exact" {
+test "exact isn't parted from its Not" {
   check_size(Case.plain_miss.job(), "e", 17, 23)
+  check_size(Case.plain_miss.job(), "", 10, 23)
+  check_size(Case.added_miss.job(), "e", 11, 42)
 }
