@@ -1,6 +1,7 @@
 // These tests run the real main on a fake terminal. Time is simulated, so waiting takes no time.
 import sockets { FakeSignals }
 import system { FakeDisk, FakeEnv, FakeLog, FakeStdin, FakeStdout }
+import tasks
 import unix { FakeTerminal }
 import ./proof_sheet
 import ./samples { conquest }
@@ -96,6 +97,36 @@ test "it says so if there's no terminal" {
   Terminal.attached = false
   expect main() == 1 and has_logged("can't use the terminal")
   expect storage.load("fetih") is none
+}
+
+// Types the first keys, and the second once those have been saved. By then the terminal
+// can't be put back in its normal mode.
+fn run_and_lose_terminal(first: Str, second: Str) -> u8 {
+  Stdin.after(1s, first)
+  Stdin.after(3s, second)
+  codes = tasks.map([true, false], is_program => {
+    if is_program { return main() }
+    _ = tasks.sleep(2s)
+    Terminal.set_input_mode.answer_next(:failed(:other))
+    0
+  })
+
+  codes[0]
+}
+
+test "the last change is kept if the terminal goes, even if it was an undo" {
+  run_as_written()
+  store("fetih", conquest())
+  (key, places_left) = each(("x", 0), ("u", 2))
+  code = run_and_lose_terminal("x", "{key}q")
+  expect (code, storage.load("fetih")?.places.size) == (0, places_left)
+}
+
+test "any commission is read back as it was saved" (job: Commission) {
+  run_as_written()
+  store("fetih", job)
+  loaded = storage.load("fetih")
+  expect loaded == job and loaded?.values.keys() == job.values.keys()
 }
 
 test "--table-from starts a new commission with just the earlier one's table" {
