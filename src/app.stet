@@ -96,7 +96,14 @@ pub fn App.toggle_lock(edit self, at: Size) {
   place.is_locked = not place.is_locked
 }
 
-pub fn App.remove_letter(edit self, name: Str) { @job.values.retain((other, _) => other != name) }
+pub fn App.remove_letter(edit self, name: Str) {
+  claim identical(@job, Commission { ..old @job, values: @job.values })
+  claim every other, value in old @job.values {
+    if other == name { not @job.values.has(other) } else { @job.values.get(other) == value }
+  }
+
+  @job.values.retain((other, _) => other != name)
+}
 
 pub fn App.find_suggestions(edit self) {
   found = suggestions.suggest(@job) catch obstacle {

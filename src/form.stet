@@ -117,6 +117,11 @@ pub fn Form.apply(self, edit job: Commission) {
     puts_word(@purpose, word, old job.places, job.places)
   }
 
+  // Only the letter that's being edited can lose its value.
+  claim every name, value in old job.values {
+    @purpose == :letter(name) or job.values.get(name) == value
+  }
+
   match @purpose {
     :new_place(at) => job.places.insert(at, Place { words: [@typed_word()] })
     :alternative(at) => job.places[at].words.push(@typed_word())

@@ -34,6 +34,10 @@ test "a word with an unknown letter is left out, and can be replaced" {
   expect wordings(job) == ["elif-be"] and suggest(job).left_out == 2
 }
 
+test "a locked place's alternatives don't count as left out" {
+  expect suggest(commission_of(3, ["!elif / hemze", "be / hemze"])).left_out == 1
+}
+
 test "it says what stops a search" {
   expect suggest(commission_of(3, [])) fails Obstacle.no_words
   expect suggest(commission_of(none, ["cim"])) fails Obstacle.no_year
