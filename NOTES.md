@@ -24,6 +24,7 @@
 - Removing the word in use puts the place's first remaining word in the line. Removing its only word removes the place.
 - Renaming a letter in the table doesn't respell any word.
 - A word with no reading is shown as its letters, joined by hyphens.
+- A screen that's too small cuts text off with an ellipsis. If it cuts a verdict short, the total before it still shows the adjustment.
 - Undo goes back as far as the start of this run.
 - A proof sheet can be saved for any line, and says if it isn't exact. It changes only when `p` is pressed, which replaces the last one. It doesn't list unused alternatives.
 - A change is saved within a moment, and again at any exit. A form that's still open isn't. If saving fails, the screen says so and it's tried again. If it still fails at the exit, the commission is printed, and the exit code is 1.
