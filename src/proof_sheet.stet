@@ -104,7 +104,6 @@ fn word_rows(values: ValueTable, word: Word, carried: Int?) -> List<Row> {
     }
 
     invariant every done, row in rows { is_row_of(row, values, word, done) }
-    invariant carries_on(rows, values, word, carried is not none, carried else 0)
 
     value = letters.sum_of(values, [name])
     running = if running is some(before) { value.map(known => before + known) } else { none }

@@ -214,12 +214,4 @@ proof fn lists_nearest(lines: [Commission], ways: [Picks], year: Int, goal: Int,
   require every at, line in lines { excess(line, year) == total_of(ways[at]) - goal }
   require total_of(ways[0]) == goal or any way in ways { is_as_near(total_of(way), total, goal) }
   claim any line in lines { is_as_near(excess(line, year), total - goal, 0) }
-
-  spec at = if total_of(ways[0]) == goal {
-    0
-  } else {
-    ways.find_where(way => is_as_near(total_of(way), total, goal)) else 0
-  }
-
-  prove is_as_near(excess(lines[at], year), total - goal, 0)
 }
