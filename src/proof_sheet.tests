@@ -51,6 +51,13 @@ test "a name can't add a line to the sheet" {
     == [["Result", "Not", "exact:", "856", "over"]]
 }
 
+test "a pasted name or reading prints cleanly" {
+  var job = Commission { ..conquest(), client: "\u{200e}Ayşe\tHanım" }
+  job.places[0].words[0].reading = "\u{202b}بلدة\u{202c}"
+  expect cells(job).has(["Client", "Ayşe", "Hanım"])
+  expect cells(job).has(["Line", "بلدة", "tayyibetün"])
+}
+
 type Values = List<Value> where 1 <= it.size <= 6
 type Words = List<Values> where 1 <= it.size <= 6
 
