@@ -58,6 +58,43 @@ test "a pasted name or reading prints cleanly" {
   expect cells(job).has(["Line", "بلدة", "tayyibetün"])
 }
 
+// Pieces of pasted text, and what the client should see of each. A joiner or a non-joiner is
+// invisible too, but it shapes the letters beside it.
+const pasted_pieces: List<(Text, Text)> = [
+  ("â", "â"),
+  ("ه", "ه"),
+  ("ه\u{200c}ها", "ه\u{200c}ها"),
+  ("ه\u{200d}", "ه\u{200d}"),
+  (" ", " "),
+  ("\t", " "),
+  ("\n", " "),
+  ("\u{2028}", " "),
+  ("\u{61c}", ""),
+  ("\u{200e}", ""),
+  ("\u{200f}", ""),
+  ("\u{202a}\u{202b}\u{202c}\u{202d}\u{202e}", ""),
+  ("\u{2066}\u{2067}\u{2068}\u{2069}", ""),
+  ("\x1b", "\u{fffd}"),
+]
+
+// The sheet with this text wherever she may write freely.
+fn sheet_with(text: Str) -> Text {
+  render(Commission {
+    ..conquest(),
+    client: text,
+    places: [Place { words: [Word { reading: text, letters: ["be"] }] }],
+    adjustment: Adjustment { amount: 3, reason: text },
+  })
+}
+
+test "free text prints as it looks, wherever it is on the sheet" (choices: List<u8>) {
+  pieces = choices.map(choice => pasted_pieces[choice % pasted_pieces.size])
+  pasted = "<{pieces.map(piece => piece.0).join("")}>"
+  seen = "<{pieces.map(piece => piece.1).join("")}>"
+  expect sheet_with(pasted) == sheet_with(seen)
+  expect sheet_with(pasted).count(seen) == 4  // The reading is in the heading too.
+}
+
 type Values = List<Value> where 1 <= it.size <= 6
 type Words = List<Values> where 1 <= it.size <= 6
 
