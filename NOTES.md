@@ -27,6 +27,7 @@
 - A screen that's too small cuts text off with an ellipsis. If it cuts a verdict short, the total before it still shows the adjustment.
 - Undo goes back as far as the start of this run.
 - A proof sheet can be saved for any line, and says if it isn't exact. It changes only when `p` is pressed, which replaces the last one. It doesn't list unused alternatives.
+- On the proof sheet, a pasted tab or line break is a space, and direction marks are left out. Any other control character is printed as U+FFFD.
 - A change is saved within a moment, and again at any exit. A form that's still open isn't. If saving fails, the screen says so and it's tried again. If it still fails at the exit, the commission is printed, and the exit code is 1.
 - One window at a time can have a commission open. A hand edit to commission.json while it's open is overwritten by the next save.
 - A commission.json that's damaged, or has an unknown field, is refused and left as it is.

@@ -1,5 +1,4 @@
 // The sheet that shows the client what each letter contributes.
-import printf { replace_control_chars }
 import unicode
 import ./commission { Commission, Word, has_total, is_countable, is_exact, line_worth }
 import ./letters { ValueTable, knows_all, worth }
@@ -120,9 +119,22 @@ fn word_rows(values: ValueTable, word: Word, carried: Int?) -> List<Row> {
   rows
 }
 
-// A line break or a direction mark in a name could make the sheet seem to say something else.
 fn aligned(rows: [Row], alignments: [unicode.Align]) -> Text {
-  unicode.format_table(rows.map(row => row.map(cell => replace_control_chars(cell))), alignments)
+  unicode.format_table(rows.map(row => row.map(cell => printable(cell))), alignments)
+}
+
+// Pasted text may have tabs, line breaks or direction marks, which could make the sheet seem to say
+// something else. `format_table` would print U+FFFD for them, as it does for other controls.
+fn printable(cell: Str) -> Text {
+  var text = ""
+  for char in cell.chars {
+    is_direction_mark = char.is_unsafe_to_print() and unicode.is_default_ignorable(char)
+    if not is_direction_mark {
+      text.push_char(if char.is_space() { ' ' } else { char })
+    }
+  }
+
+  text
 }
 
 // The rest of this file is for the claims.
