@@ -33,6 +33,20 @@ test "a form that's submitted as it opened changes nothing" (amount: Amount) {
   expect same == job
 }
 
+test "a letter that's pasted with an invisible mark is still that letter" {
+  expect after(:new_place(0), "be\u{200f} elif").letter_total() == 860
+  expect after(:new_letter, "\u{200e}be", "9") fails Refusal {
+    message: "The table already has be.",
+  }
+}
+
+test "a letter that's named with a capital keeps its value when its word is edited" {
+  var job = after(:new_letter, "H\u{331}ı", "600")
+  Form { purpose: :new_place(0), first: "H\u{331}ı" }.apply(edit job)
+  Form(:word(Spot { place: 0, word: 0 }), job).apply(edit job)
+  expect job.letter_total() == 1457
+}
+
 test "a letter needs one new name and a whole value" {
   expect after(:new_letter, "Hemze", "0").values.get("hemze") == 0
   expect after(:new_letter, "hemze", each("", "-1", "1.5", "10000")) fails Refusal { .. }
