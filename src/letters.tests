@@ -53,3 +53,45 @@ test "an accent counts, however it's encoded" {
   expect customary_sum("s\u{327}ın") == 300 and customary_sum("ELI\u{307}F") == 1
   expect customary_sum("sın") is none
 }
+
+// Each row has ways to type one character of a name. The first is how it's kept.
+const ways_to_type: List<List<Text>> = [
+  ["i", "İ", "I\u{307}"],
+  ["ı", "I"],
+  ["î", "Î", "i\u{302}", "I\u{302}", "İ\u{302}"],
+  ["ş", "Ş", "s\u{327}", "S\u{327}"],
+  ["ḥ", "Ḥ", "h\u{323}", "H\u{323}"],
+  ["ẖ", "h\u{331}", "H\u{331}"],
+  ["آ", "\u{627}\u{653}"],
+  ["ʿ"],
+]
+
+const invisibles: List<Text> = [
+  "",
+  "\u{ad}",
+  "\u{200b}",
+  "\u{200c}",
+  "\u{200f}",
+  "\u{202b}",
+  "\u{feff}",
+]
+
+type Choices = List<(u8, u8, u8)> where 1 <= it.size <= 6
+
+test "a name is the same letter, however it's typed or pasted" (choices: Choices) {
+  var typed = "", kept = ""
+  for (character, way, mark) in choices {
+    ways = ways_to_type[character % ways_to_type.size]
+    kept.add(ways[0])
+    for char in ways[way % ways.size].chars {
+      typed.add("{invisibles[mark % invisibles.size]}{char}")
+    }
+  }
+
+  expect parse_names("{typed} {invisibles.join("")} {kept}") == [Name(kept), Name(kept)]
+}
+
+test "names that were read once are read the same again" (typed: Text) {
+  names = parse_names(typed)
+  expect parse_names(names.join(" ")) == names
+}
