@@ -16,7 +16,7 @@
 7. What I've entered isn't lost without my being told.
 
 ## Other rules
-- Letter names are separated by spaces or commas. Capitals are lowered as in Turkish, so `ELİF` is elif and `TI` is tı. Accents count, and a near spelling is an unknown letter, never a guess.
+- Letter names are separated by spaces or commas. Capitals are lowered as in Turkish, so `ELİF` is elif and `TI` is tı. Invisible characters, which a paste may bring, are dropped. Accents count, and a near spelling is an unknown letter, never a guess.
 - She may give a letter the value 0 herself. It's then shown as 0, where an unknown letter is shown as `?`.
 - A word with an unknown letter can be entered. The search leaves it out, and says how many such words the unlocked places have. If that leaves a place with no word, it names the place and doesn't search.
 - A line with no words isn't exact, whatever the adjustment.

@@ -50,10 +50,14 @@ const customary_values: List<(Name, Value)> = [
 pub fn customary_table() -> ValueTable { Map.of_pairs(customary_values) }
 
 // Reads names that are separated by spaces or commas. Capitals are lowered as in Turkish, where I
-// is the capital of ı. Accents are kept, since sin and şın are different letters.
+// is the capital of ı. Accents are kept, since sin and şın are different letters. Invisible
+// characters are dropped, since she couldn't tell two names apart by them.
 pub fn parse_names(typed: Str) -> List<Name> {
-  lowered = unicode.lower(unicode.nfc(typed).replace("I", "ı").replace("İ", "i"))
-  unicode.words(lowered.replace(",", " ")).map(name => Name(name))
+  visible = unicode.split_where(typed, unicode.is_default_ignorable).join("")
+  lowered = unicode.lower(unicode.nfc(visible).replace("I", "ı").replace("İ", "i"))
+
+  // Some accents compose only with the small letter, as in ẖ.
+  unicode.words(unicode.nfc(lowered).replace(",", " ")).map(name => Name(name))
 }
 
 // Returns the sum of the letters' values, or none if the table lacks any of them.
