@@ -47,6 +47,15 @@ test "a letter that's named with a capital keeps its value when its word is edit
   expect job.letter_total() == 1457
 }
 
+// A name like this comes from a hand edit of commission.json.
+test "giving a word a reading doesn't split a letter whose name has a space" {
+  var job = conquest()
+  job.values["lam elif"] = 61
+  job.places = [Place { words: [Word { letters: ["lam elif"] }] }]
+  Form { ..Form(:word(Spot { place: 0, word: 0 }), job), second: "lâ" }.apply(edit job)
+  expect job.places[0].word() == Word { reading: "lâ", letters: ["lam elif"] }
+}
+
 test "a letter needs one new name and a whole value" {
   expect after(:new_letter, "Hemze", "0").values.get("hemze") == 0
   expect after(:new_letter, "hemze", each("", "-1", "1.5", "10000")) fails Refusal { .. }
