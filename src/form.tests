@@ -56,6 +56,20 @@ test "giving a word a reading doesn't split a letter whose name has a space" {
   expect job.places[0].word() == Word { reading: "lâ", letters: ["lam elif"] }
 }
 
+test "a new reading keeps a word's letters, whatever they're named" (word: Word) {
+  var job = Commission { ..conquest(), places: [Place { words: [word] }] }
+  Form { ..Form(:word(Spot { place: 0, word: 0 }), job), second: "lâ" }.apply(edit job)
+  expect job.places[0].word() == Word { ..word, reading: "lâ" }
+}
+
+test "a new value keeps a letter's name, whatever that is" (name: Name, value: Value) {
+  var job = conquest()
+  job.values[name] = 1
+  names = job.values.keys()
+  Form { ..Form(:letter(name), job), second: "{value}" }.apply(edit job)
+  expect job.values.keys() == names and job.values[name] == value
+}
+
 test "a letter needs one new name and a whole value" {
   expect after(:new_letter, "Hemze", "0").values.get("hemze") == 0
   expect after(:new_letter, "hemze", each("", "-1", "1.5", "10000")) fails Refusal { .. }
