@@ -22,6 +22,7 @@
 - A line with no words isn't exact, whatever the adjustment.
 - A locked word can't be edited, removed or swapped by hand either. Its alternatives can still be edited.
 - Removing the word in use puts the place's first remaining word in the line. Removing its only word removes the place.
+- A name in commission.json is used as it's written there. Editing only a word's reading or a letter's value keeps it. If she changes the Letters or Name field, all of that field is read as typed.
 - Renaming a letter in the table doesn't respell any word.
 - A word with no reading is shown as its letters, joined by hyphens.
 - A screen that's too small cuts text off with an ellipsis. If it cuts a verdict short, the total before it still shows the adjustment.

@@ -13,8 +13,16 @@ pub type Purpose =
   | new_letter
   | letter(Name)
 
-// Every form has two fields. `problem` says why it was refused.
-pub data Form { purpose: Purpose, first: Text = "", second: Text = "", problem: Text = "" }
+// Every form has two fields.
+pub data Form {
+  purpose: Purpose,
+  first: Text = "",
+  second: Text = "",
+  // The names of the word or the letter that's being edited, which `first` starts with.
+  original_names: List<Name> = [],
+  // Why the form was refused.
+  problem: Text = "",
+}
 
 pub data Refusal { message: Text }
 
@@ -24,7 +32,12 @@ pub fn Form.new(purpose: Purpose, job: Commission) -> Form {
     :new_place(_) | :alternative(_) => Form { purpose }
     :word(spot) => {
       word = job.places[spot.place].words[spot.word]
-      Form { purpose, first: word.letters.join(" "), second: word.reading }
+      Form {
+        purpose,
+        first: word.letters.join(" "),
+        second: word.reading,
+        original_names: word.letters,
+      }
     }
     :year_and_client => Form {
       purpose,
@@ -38,13 +51,24 @@ pub fn Form.new(purpose: Purpose, job: Commission) -> Form {
     }
     // Only the name is offered. The value always has to be typed.
     :new_letter => Form { purpose, first: job.unknown_letters().first() else "" }
-    :letter(name) => Form { purpose, first: name, second: "{job.values[name]}" }
+    :letter(name) => Form {
+      purpose,
+      first: name,
+      second: "{job.values[name]}",
+      original_names: [name],
+    }
   }
+}
+
+// A saved name may be one that can't be typed, such as "lam elif" from a hand edit of the file. So
+// the names are only read if she has changed them.
+fn Form.typed_names(self) -> List<Name> {
+  if @first == @original_names.join(" ") { @original_names } else { letters.parse_names(@first) }
 }
 
 // A letter that the table lacks is accepted, since she may give it a value later.
 pub fn Form.typed_word(self) -> Word {
-  spelling = Spelling.of(letters.parse_names(@first))
+  spelling = Spelling.of(@typed_names())
     else fail Refusal { message: "A word needs at least one letter." }
   Word { reading: unicode.trim(@second), letters: spelling }
 }
@@ -67,7 +91,7 @@ fn Form.typed_adjustment(self) -> Adjustment? {
 
 // The name can't be another letter's, since that one's value would be lost.
 fn Form.typed_letter(self, values: ValueTable) -> (Name, Value) {
-  [name] = letters.parse_names(@first) else fail Refusal { message: "A letter's name is one word." }
+  [name] = @typed_names() else fail Refusal { message: "A letter's name is one word." }
   if values.has(name) and @purpose != :letter(name) {
     fail Refusal { message: "The table already has {name}." }
   }
