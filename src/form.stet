@@ -68,6 +68,9 @@ fn Form.typed_names(self) -> List<Name> {
 
 // A letter that the table lacks is accepted, since she may give it a value later.
 pub fn Form.typed_word(self) -> Word {
+  claim fails == @typed_names().is_empty()
+  claim if succeeds { result.letters == @typed_names() }
+
   spelling = Spelling.of(@typed_names())
     else fail Refusal { message: "A word needs at least one letter." }
   Word { reading: unicode.trim(@second), letters: spelling }
@@ -102,6 +105,8 @@ fn Form.typed_letter(self, values: ValueTable) -> (Name, Value) {
 
   fail Refusal { message: "The value has to be a whole number from 0 to 9999." }
 }
+
+spec fn number_in(field: Str) -> Int? { unicode.trim(field).to_int() }
 
 spec fn changes_only_its_part(purpose: Purpose, before: Commission, after: Commission) -> Bool {
   identical(after, match purpose {
@@ -144,6 +149,35 @@ pub fn Form.apply(self, edit job: Commission) {
   // Only the letter that's being edited can lose its value.
   claim every name, value in old job.values {
     @purpose == :letter(name) or job.values.get(name) == value
+  }
+
+  // No letter gets a value that she didn't type, so an unknown one can't slip in as zero.
+  claim every name, value in job.values {
+    (old job.values).get(name) == value
+      or (@typed_names() == [name] and number_in(@second) == value)
+  }
+
+  // The line is judged by the year and the amount that she typed, and by no others.
+  claim if @purpose is :year_and_client {
+    succeeds == (number_in(@first) is some(year) and 1 <= year <= 9999)
+      and if succeeds { job.year is some(year) and number_in(@first) == year }
+  }
+
+  claim if @purpose is :adjustment {
+    match number_in(@first) {
+      none => succeeds == unicode.trim(@first).is_empty() and if succeeds { job.adjustment is none }
+      some(amount) => succeeds == (-9999 <= amount <= 9999)
+        and if succeeds { (job.adjustment?.amount else 0) == amount }
+    }
+  }
+
+  // A word is refused only if it has no letters or is locked.
+  claim if fails and @typed_names().size > 0 {
+    match @purpose {
+      :new_place(_) | :alternative(_) => false
+      :word(spot) => is_locked_word(old job.places, spot)
+      :year_and_client | :adjustment | :new_letter | :letter(_) => true
+    }
   }
 
   match @purpose {
