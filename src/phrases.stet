@@ -1,6 +1,6 @@
 // How a commission is put into words. The screen and the proof sheet both use these, so that
 // neither can show a total or a verdict without its adjustment.
-import ./commission { Adjustment, Commission, Word, has_total, is_exact, line_worth }
+import ./commission { Adjustment, Commission, Word, excess, has_total, is_exact, line_worth }
 import ./letters { ValueTable }
 
 pub fn line(job: Commission) -> Text { job.places.map(place => place.word().title()).join(" ") }
@@ -58,6 +58,12 @@ pub fn verdict(job: Commission) -> Text {
   claim result.starts_with("Exact") == is_exact(job)
   claim if has_total(job) and job.year is not none and job.adjustment is some(stated) {
     result.ends_with(", with a stated {kind_and_size(stated)}")
+  }
+
+  claim if has_total(job) and job.year is some(year) {
+    gap = excess(job, year)
+    (if gap < 0 { result.starts_with("Not exact: {-gap} short") })
+      and if gap > 0 { result.starts_with("Not exact: {gap} over") }
   }
 
   with_stated = if job.adjustment is some(stated) {

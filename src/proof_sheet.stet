@@ -53,8 +53,13 @@ fn letter_rows(job: Commission) -> List<Row> {
     value_column_sum(result) == line_worth(job.values, job.places)
   }
 
+  // So what's claimed of each word's cells holds here too.
+  claim result.filter(row => not row.is_empty()) == rows_by_word(job).flat_map(block => block)
+
+  blocks = rows_by_word(job)
   var rows = List<Row>()
-  for at, block in rows_by_word(job) {
+  for at, block in blocks {
+    invariant rows.filter(row => not row.is_empty()) == blocks[..at].flat_map(done => done)
     invariant letter_column(rows)
       == job.places[..at].flat_map(place => place.words[place.chosen].letters)
     invariant value_column_sum(rows) == line_worth(job.values, job.places[..at])
