@@ -1,10 +1,14 @@
 # Notes
 
 ## Open questions
-- **Is a line with a stated addition or subtraction "exact"?** It is here, if its letters and that adjustment come to the year. The word never stands alone then: it's "Exact, with a stated addition of 3".
+- **Is a line with a stated addition or subtraction "exact"?** It is here, if its letters and that adjustment come to the year. The verdict is then "Exact, with a stated addition of 3". A screen as small as 32 by 12 may cut that to "Exact,…", after a total that shows the adjustment. The alternative is to ask for a larger window.
 - **May the search choose the adjustment?** Not here. A commission has at most one, which she states, and every search counts it. If nothing is exact, the nearest lines are shown as not exact, so that she can decide to state one.
 - **Where does her table come from?** A new commission starts with the customary ebced values, or with the table of an earlier commission, and she can change any of it. Each commission keeps its own copy, so a later change can't spoil an earlier proof.
 - **How large can a number be?** The spec doesn't say. A year, a letter's value and an adjustment have at most four digits, because the search's time and memory grow with the year.
+- **Should an old proof sheet stay after the line changes?** It does, with no warning, until `p` is pressed again, so she could send the client an earlier line's sheet. The alternative is to warn her, or to replace it at each save.
+- **Does rule 7 cover a form that's still open, or a hand edit while the program runs?** Not here. Ctrl-C or closing the window drops the form, and the next save overwrites the hand edit, both without a message. The alternative is to ask first, where that's possible.
+- **May a place have the same word twice?** It may, and the search counts each as a choice, so two suggestions can look alike. So can two spellings that have one reading. The alternative is to refuse a repeat, and to show spellings in the list.
+- **Where should the cursor go when a form is refused?** It stays in the second field, even if the mistake is in the first, so a corrected year can be typed into the client's name. The alternative is to move it to the field that's wrong.
 
 ## Rules that must always hold
 1. A line is called exact only when its total, with any adjustment that I stated, is the year.
