@@ -73,3 +73,104 @@ test "whatever fails, the folder holds a whole version, and the last after a cle
     if exit_code == 0 { expect line == "elif be cim" }
   })
 }
+
+const down = "\x1b[B"
+const escape = "\x1b"
+const sheet_file = "job/proof-sheet.txt"
+
+// Types the keys, and gives the program time to draw and to save.
+fn settle(window: HostProcess, keys: Str) {
+  window.type_text(keys)
+  _ = tasks.sleep(1s)
+}
+
+fn warns_after(window: HostProcess, keys: Str) -> Bool {
+  settle(window, keys)
+  screen(window).contains("The proof sheet is out of date.")
+}
+
+fn quit(window: HostProcess) {
+  window.type_text("q")
+  expect window.wait_for_exit(1s) == 0
+}
+
+// Goes through README.md's example, up to and including p.
+fn after_example() -> HostProcess {
+  window = open_window()
+  settle(window, "y857\r\rnşın he re\rşehr\rabe lam dal te\rbeldetün\r")
+  expect not warns_after(window, "ntı ye be te\rtayyibetün\rlf\r")
+  expect not warns_after(window, "p") and screen(window).contains("Saved the proof sheet")
+  window
+}
+
+test "every page warns of an outdated sheet, until the change is undone" with scenarios {
+  scenarios.run(main.main, autostart: false, () => {
+    window = after_example()
+    sheet = read_file(sheet_file)
+    expect warns_after(window, "y\x7f8\r\r") and warns_after(window, down)
+    expect warns_after(window, "v") and screen(window).contains("Your value table")
+    settle(window, escape)
+    expect warns_after(window, "f") and screen(window).contains("Suggestions")
+    settle(window, escape)
+    expect not warns_after(window, "u")
+    expect warns_after(window, "y\x7f8\r\r") and not warns_after(window, "y\x7f7\r\r")
+    expect read_file(sheet_file) == sheet
+  })
+}
+
+test "the warning outlasts quitting, until the sheet is saved or deleted" with scenarios {
+  scenarios.run(main.main, autostart: false, () => {
+    first = after_example()
+    settle(first, "y\x7f8\r\r")
+    quit(first)
+
+    second = open_window()
+    expect warns_after(second, "") and not warns_after(second, "p")
+    expect read_file(sheet_file) is some(sheet) and sheet.contains("Not exact: 1 short")
+    quit(second)
+
+    third = open_window()
+    expect not warns_after(third, "") and warns_after(third, "y\x7f9\r\r")
+    quit(third)
+
+    scenarios.remove_file(sheet_file)
+    fourth = open_window()
+    expect not warns_after(fourth, "") and screen(fourth).contains("Year 859")
+  })
+}
+
+test "only a change that would be on the sheet brings the warning" with scenarios {
+  scenarios.run(main.main, autostart: false, () => {
+    window = after_example()
+    (home, up) = ("\x1b[H", "\x1b[A")
+    expect not warns_after(window, "l{home}adal elif re\rdâr\r")
+    expect not screen(window).contains("locked") and screen(window).contains("dâr")
+    expect not warns_after(window, "v{down.repeat(27)}e\r\x15999\r")
+    expect screen(window).lines().any(row => row.contains("gayın") and row.contains("999"))
+
+    expect warns_after(window, "{up.repeat(26)}e\r\x7f3\r") and not warns_after(window, "u")
+    settle(window, escape)
+    for keys in ["y\rAyşe\r", "{home}\r", "++3\r\r"] {
+      expect warns_after(window, keys) and not warns_after(window, "u")
+    }
+  })
+}
+
+test "a failed p leaves the warning" with scenarios {
+  scenarios.run(main.main, autostart: false, () => {
+    window = after_example()
+    settle(window, "y\x7f8\r\r")
+    main_host().edit_disk(disk => disk.free_bytes = 0)
+    expect warns_after(window, "p") and screen(window).contains("The proof sheet wasn't saved")
+    expect not warns_after(window, "u")
+  })
+}
+
+test "a sheet that can't be read is out of date, and the commission opens" with scenarios {
+  scenarios.run(main.main, autostart: false, () => {
+    quit(after_example())
+    main_host().edit_disk(disk => disk.denied = [sheet_file])
+    window = open_window()
+    expect warns_after(window, "") and screen(window).contains("Total 857")
+  })
+}
