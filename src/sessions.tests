@@ -2,10 +2,13 @@
 import json
 import tasks
 import extra/tui
-import server/scenarios { HostProcess, becomes_true, main_host, read_file, start_command }
+import server/scenarios {
+  HostProcess, becomes_true, main_host, read_file, read_file_bytes, start_command,
+}
 import ./commission { Commission }
 import ./main
 import ./phrases
+import ./proof_sheet
 
 fn screen(window: HostProcess) -> Text {
   var pane = tui.Pane.new(80, 24, 0)
@@ -21,9 +24,11 @@ fn press(window: HostProcess, keys: Str, expected: Str) {
 
 fn open_window() -> HostProcess { start_command("job", has_terminal: true) }
 
-fn saved_line() -> Text? {
-  phrases.line(json.decode_strict<Commission>(try read_file("job/commission.json")))
+fn saved_job() -> Commission? {
+  json.decode_strict<Commission>(try read_file("job/commission.json"))
 }
+
+fn saved_line() -> Text? { phrases.line(try saved_job()) }
 
 test "a second window is kept out until the first has gone" with scenarios {
   scenarios.run(main.main, autostart: false, () => {
@@ -173,4 +178,87 @@ test "a sheet that can't be read is out of date, and the commission opens" with 
     window = open_window()
     expect warns_after(window, "") and screen(window).contains("Total 857")
   })
+}
+
+// Each of these starts and ends on the worksheet. Some are on the sheet, and some aren't.
+table Edit     | keys: Str {
+  year_857     | "y\x15857\r\r"
+  year_858     | "y\x15858\r\r"
+  client       | "y\r\x15Ayşe\r"
+  amount       | "+\x15+1\r\r"
+  reason       | "+\r\x15elif\r"
+  reading      | "e\r!\r"
+  alternative  | "adal elif re\r\r\x1b"
+  use_first    | "\x1b[H\r"
+  lock         | "l"
+  remove       | "x"
+  value        | "v\x1b[H\x1b[Be\r\x153\r\x1b"
+  unused_value | "v\x1b[He\r\x159\r\x1b"
+  suggestion   | "f\r"
+}
+
+type Tampering = nothing | deleted | emptied | not_text | added_to
+
+// `print_failing` lets that many changes to the disk through, and fails the next.
+type Step = change(Edit) | undo | print | print_failing(ChangeCount) | reopen(Tampering)
+type ChangeCount = Int where 0 <= it <= 6
+
+fn tamper_with_sheet(how: Tampering) {
+  match how {
+    :nothing => {}
+    :deleted => if read_file_bytes(sheet_file) is not none { scenarios.remove_file(sheet_file) }
+    :emptied => scenarios.write_file(sheet_file, "")
+    :not_text => scenarios.write_file(sheet_file, [0xff, 0xfe])
+    :added_to =>
+      scenarios.write_file(sheet_file, concat([read_file_bytes(sheet_file) else [], "\n"]))
+  }
+}
+
+fn is_sheet_outdated() -> Bool {
+  job = saved_job() else panic("the commission is gone")
+  read_file_bytes(sheet_file) is some(sheet) and sheet != proof_sheet.render(job).bytes
+}
+
+// After each step, the screen is compared with the files that are really in the folder.
+fn check_warning(steps: [Step]) {
+  scenarios.run(main.main, autostart: false, () => {
+    var window = after_example()
+    for step in steps {
+      var sheet = read_file_bytes(sheet_file)
+      match step {
+        :change(change) => settle(window, change.keys)
+        :undo => settle(window, "u")
+        :print => {
+          settle(window, "p")
+          expect read_file_bytes(sheet_file) is not none and not is_sheet_outdated()
+        }
+        :print_failing(changes) => {
+          main_host().edit_disk(disk => disk.failing_changes = [changes])
+          settle(window, "p")
+          main_host().edit_disk(disk => disk.failing_changes = [])
+        }
+        :reopen(how) => {
+          quit(window)
+          expect read_file_bytes(sheet_file) == sheet
+          tamper_with_sheet(how)
+          sheet = read_file_bytes(sheet_file)
+          window = open_window()
+        }
+      }
+
+      expect warns_after(window, "") == is_sheet_outdated()
+      if step is not :print | :print_failing(_) { expect read_file_bytes(sheet_file) == sheet }
+    }
+  })
+}
+
+test "whatever she does, the warning shows just when the sheet differs, and only p writes it" (
+  steps: [Step; 16],
+) with scenarios {
+  check_warning(steps)
+}
+
+// A save that fails at its last step has already replaced the sheet.
+test "wherever a p fails, the warning is true to the folder" with scenarios {
+  check_warning([:change(:year_858), :print_failing(each(0..=6)), :undo])
 }
