@@ -5,7 +5,6 @@
 - **May the search choose the adjustment?** Not here. A commission has at most one, which she states, and every search counts it. If nothing is exact, the nearest lines are shown as not exact, so that she can decide to state one.
 - **Where does her table come from?** A new commission starts with the customary ebced values, or with the table of an earlier commission, and she can change any of it. Each commission keeps its own copy, so a later change can't spoil an earlier proof.
 - **How large can a number be?** The spec doesn't say. A year, a letter's value and an adjustment have at most four digits, because the search's time and memory grow with the year.
-- **Should an old proof sheet stay after the line changes?** It does, with no warning, until `p` is pressed again, so she could send the client an earlier line's sheet. The alternative is to warn her, or to replace it at each save.
 - **Does rule 7 cover a form that's still open, or a hand edit while the program runs?** Not here. Ctrl-C or closing the window drops the form, and the next save overwrites the hand edit, both without a message. The alternative is to ask first, where that's possible.
 - **May a place have the same word twice?** It may, and the search counts each as a choice, so two suggestions can look alike. So can two spellings that have one reading. The alternative is to refuse a repeat, and to show spellings in the list.
 - **Where should the cursor go when a form is refused?** It stays in the second field, even if the mistake is in the first, so a corrected year can be typed into the client's name. The alternative is to move it to the field that's wrong.
@@ -18,6 +17,7 @@
 5. An adjustment is shown wherever a total that includes it is shown.
 6. The proof sheet shows every letter of the line with its value, and they add up to its total.
 7. What I've entered isn't lost without my being told.
+8. If the saved proof sheet isn't that of my commission as it stands, the screen tells me, and otherwise it doesn't.
 
 ## Other rules
 - Letter names are separated by spaces or commas. Capitals are lowered as in Turkish, so `ELİF` is elif and `TI` is tı. Invisible characters, which a paste may bring, are dropped. Accents count, and a near spelling is an unknown letter, never a guess.
@@ -32,6 +32,9 @@
 - A screen that's too small cuts text off with an ellipsis. If it cuts a verdict short, the total before it still shows the adjustment.
 - Undo goes back as far as the start of this run.
 - A proof sheet can be saved for any line, and says if it isn't exact. It changes only when `p` is pressed, which replaces the last one. It doesn't list unused alternatives.
+- The sheet is out of date if any byte differs from what `p` would save now, or if it can't be read. With no sheet there's no warning. A change to it from outside may not be noticed until the next start.
+- A failed `p` leaves the warning. The exception, by rule 8, is a save that fails after the new sheet is already in the folder.
+- On a small screen, the warning gives way to the total, the verdict and the adjustment.
 - On the proof sheet, a pasted tab or line break is a space, and direction marks are left out. Any other control character is printed as U+FFFD.
 - A change is saved within a moment, and again at any exit. A form that's still open isn't. If saving fails, the screen says so and it's tried again. If it still fails at the exit, the commission is printed, and the exit code is 1.
 - One window at a time can have a commission open. A hand edit to commission.json while it's open is overwritten by the next save.

@@ -1,6 +1,7 @@
 // The state of the interface, and what the user can do to it.
 import ./commission { Commission }
 import ./form { Form, Purpose }
+import ./proof_sheet { SavedSheet }
 import ./suggestions { Suggestions }
 import ./wording { Locked, Spot, locked_words }
 
@@ -21,6 +22,10 @@ pub data App {
   warning: Text = "",
   // The view doesn't touch files, so it leaves this request for main.
   wants_sheet: Bool = false,
+  // The folder's proof sheet, when main last read or saved it.
+  sheet: SavedSheet? = none,
+  // This is worked out when the sheet or the commission changes, as it's too slow for every key.
+  has_outdated_sheet: Bool = false,
   // Each version of the commission since the program started. The last is the current one.
   versions: List<Frozen<Commission>>,
 }
@@ -29,7 +34,9 @@ pub fn App.new(job: Commission) -> App { App { job, versions: [Frozen.of(copy jo
 
 // The view calls this after every key, so that no kind of edit can be left out of the history.
 pub fn App.record_version(edit self) {
-  if @job != @latest_version() { @versions.push(Frozen.of(copy @job)) }
+  if @job == @latest_version() { return }
+  @versions.push(Frozen.of(copy @job))
+  @compare_sheet()
 }
 
 pub fn App.has_been_edited(self) -> Bool { @versions.size > 1 }
@@ -42,9 +49,19 @@ pub fn App.undo(edit self) {
 
   _ = @versions.pop()
   @job = @latest_version()
+  @compare_sheet()
 }
 
 fn App.latest_version(self) -> read Commission { @versions[@versions.size - 1].value }
+
+pub fn App.set_sheet(edit self, sheet: SavedSheet?) {
+  @sheet = sheet
+  @compare_sheet()
+}
+
+fn App.compare_sheet(edit self) {
+  @has_outdated_sheet = @sheet is some(saved) and saved.is_out_of_date(@job)
+}
 
 pub fn App.selected_spot(self) -> Spot? { wording.spots(@job.places).get(@word_row) }
 

@@ -81,11 +81,15 @@ fn autosave(folder: Path, edit state: State) {
 
 fn save_sheet_if_wanted(folder: Path, edit current: App) {
   if not replace(edit current.wants_sheet, false) { return }
-  storage.save_sheet(folder, current.job) catch e {
+  sheet = storage.save_sheet(folder, current.job) catch e {
+    // A save that fails may still have replaced the sheet. It can't have removed it, so a sheet
+    // that's missing now, as on a drive that was unplugged, is taken to be as it was.
+    if storage.load_sheet(folder) is some(found) { current.set_sheet(found) }
     current.notice = "The proof sheet wasn't saved: {e}"
     return
   }
 
+  current.set_sheet(sheet)
   current.notice = "Saved the proof sheet as {storage.sheet_path(folder).display()}"
 }
 
@@ -116,6 +120,7 @@ fn run(options: Options) -> ui.Ending {
   folder = options.folder.path()
   _lock = lock_folder(folder)
   var state = starting_state(options)
+  state.app.set_sheet(storage.load_sheet(folder))
   ending = run_on_screen(folder, edit state) catch e {
     if state.app.has_been_edited() { save_at_exit(folder, edit state) }
     fail Failure { message: "can't use the terminal: {e}" }

@@ -20,6 +20,16 @@ pub fn render(job: Commission) -> Text {
   sections.join("\n")
 }
 
+// A sheet as it is in the commission's folder.
+pub type SavedSheet = unreadable | contents(Frozen<List<u8>>)
+
+pub fn SavedSheet.is_out_of_date(self, job: Commission) -> Bool {
+  match self {
+    :unreadable => true
+    :contents(saved) => saved.value != render(job).bytes
+  }
+}
+
 fn heading(job: Commission) -> List<Row> {
   var rows: List<Row> = [["Year", phrases.number(job.year)], ["Line", phrases.line(job)]]
   if not job.client.is_empty() { rows.insert(0, ["Client", job.client]) }

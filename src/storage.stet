@@ -1,8 +1,9 @@
 // A commission's folder, and the files in it.
+import file_details
 import io
 import json
 import ./commission { Commission }
-import ./proof_sheet
+import ./proof_sheet { SavedSheet }
 
 // Returns none if the folder holds no commission yet. An unknown field is refused, because the next
 // save would drop it, and it may be a misspelled lock or adjustment.
@@ -20,6 +21,18 @@ pub fn encode(job: Commission) -> Text { json.pretty(json.encode(job)) + "\n" }
 
 pub fn sheet_path(folder: Path) -> Path { "{folder}/proof-sheet.txt" }
 
-pub fn save_sheet(folder: Path, job: Commission) {
-  io.save(sheet_path(folder), proof_sheet.render(job))
+// Returns none if the folder holds no sheet. Only a plain file is read, since a pipe in its place
+// would keep the commission from opening.
+pub fn load_sheet(folder: Path) -> SavedSheet? {
+  saved = file_details.open_regular_file(sheet_path(folder)).read_all() catch e {
+    return if e.reason is :missing { none } else { :unreadable }
+  }
+
+  :contents(Frozen.of(saved))
+}
+
+pub fn save_sheet(folder: Path, job: Commission) -> SavedSheet {
+  sheet = proof_sheet.render(job).into_bytes()
+  io.save(sheet_path(folder), sheet)
+  :contents(Frozen.of(sheet))
 }

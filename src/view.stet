@@ -30,7 +30,14 @@ pub fn show(edit app: App) {
     :suggestions(found) => suggestion_list(edit app, found)
   }
 
-  standing(app.job)
+  if app.has_outdated_sheet {
+    standing(app.job, height: :fixed(standing_rows(app.job, screen_columns())))
+    sheet_warning(app)
+  } else {
+    standing(app.job)
+    ui.separator()
+  }
+
   if app.page is not :suggestions(_) and is_typed('u', "undo") { app.undo() }
   if is_typed('q', "quit") { ui.quit() }
   if not app.warning.is_empty() { ui.text(app.warning, style: alarming) }
@@ -53,28 +60,59 @@ fn heading(job: Commission) {
   })
 }
 
+const max_line_rows = 2
+
 // The line, its total and its verdict, which every page shows.
-fn standing(job: Commission) {
-  ui.column(padding: (1, 0), () => {
-    ui.column(height: :at_most(2), () => ui.text(phrases.line(job), style: Style { italic: true }))
+fn standing(job: Commission, height: ui.Length = :auto) {
+  ui.column(height: height, padding: (1, 0), () => {
+    ui.column(height: :at_most(max_line_rows), () => {
+      ui.text(phrases.line(job), style: Style { italic: true })
+    })
+
     ui.label(
       phrases.adjustment(job.adjustment),
       style: if job.adjustment is none { muted } else { Style {} },
     )
     total_and_verdict(job)
   })
+}
 
-  ui.separator()
+// The height of `standing` when none of it is cut off. A small screen is shared among everything on
+// it, so it takes a fixed height to make the warning give way.
+fn standing_rows(job: Commission, screen_width: Size) -> Size {
+  columns = max(screen_width - 2, 1)
+  line_rows = min(rows_of(phrases.line(job), columns), max_line_rows)
+  line_rows + 1 + rows_of(total_and_verdict_text(job, columns), columns)
+}
+
+// An empty text takes a row too.
+fn rows_of(text: Str, columns: Size) -> Size { max(tui.wrap([tui.Run { text }], columns).size, 1) }
+
+fn screen_columns() -> Size {
+  var width: Size = 0
+  ui.with_size(height: :fixed(0), (columns, _) => width = columns)
+  width
+}
+
+// While a form is open this has just the separator's row, since a second one would push the total
+// up behind the form.
+fn sheet_warning(app: App) {
+  warning = tui.Run { text: "The proof sheet is out of date.", style: alarming }
+  ui.styled_text([warning], wraps: app.form is none)
+}
+
+fn total_and_verdict(job: Commission) {
+  ui.with_size(height: :fit, (columns, _) => {
+    ui.text(total_and_verdict_text(job, columns), style: verdict_style(job))
+  })
 }
 
 // If "Not exact" wrapped, a form could cover its start and leave "exact" showing. So it has a
 // no-break space, and it starts a row of its own if it's wider than one.
-fn total_and_verdict(job: Commission) {
+fn total_and_verdict_text(job: Commission, columns: Size) -> Text {
   verdict = phrases.verdict(job).replace("Not exact", "Not\u{a0}exact")
-  ui.with_size(height: :fit, (columns, _) => {
-    gap = if columns < "Not exact:".size { "\n" } else { "   " }
-    ui.text("Total {phrases.total(job)}{gap}{verdict}", style: verdict_style(job))
-  })
+  gap = if columns < "Not exact:".size { "\n" } else { "   " }
+  "Total {phrases.total(job)}{gap}{verdict}"
 }
 
 fn verdict_style(job: Commission) -> Style {

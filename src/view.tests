@@ -424,12 +424,17 @@ fn Case.job(self) -> Commission {
   }
 }
 
+const outdated = "The proof sheet is out of date."
+
+// Resizes the screen, types the keys and returns what's shown below the heading.
+fn Desk.shown_at(edit self, columns: Int, rows: Int, keys: Str) -> Text {
+  @session.resize((columns, rows))
+  @press(keys)
+  squeezed(@render().text().cut('\n').1 else "")
+}
+
 // A small screen may leave things out, but what it does show mustn't mislead.
-fn check_size(job: Commission, keys: Str, columns: Int, rows: Int) {
-  var desk = Desk(job)
-  desk.session.resize((columns, rows))
-  desk.press(keys)
-  shown = squeezed(desk.render().text().cut('\n').1 else "")
+fn check_honesty(job: Commission, shown: Str) {
   if not model.is_exact(job) {
     expect not shown.contains("Exact") and not shown.contains("line makes")
   }
@@ -439,10 +444,40 @@ fn check_size(job: Commission, keys: Str, columns: Int, rows: Int) {
       and (shown.contains("Exact") or shown.contains(model.shown(model.total(job)))) {
     expect shown.contains("23")
   }
+}
 
+// Checks a screen with and without the warning, which has to give way to the line's standing.
+fn check_size(job: Commission, keys: Str, columns: Int, rows: Int) {
+  var desk = Desk(job), warned_desk = Desk(job)
+  warned_desk.app.set_sheet(:unreadable)
+  shown = desk.shown_at(columns, rows, keys)
+  warned = warned_desk.shown_at(columns, rows, keys)
+  check_honesty(job, shown)
+  check_honesty(job, warned)
+
+  whole = "{model.shown_adjustment(job)} {expected_total(job)}"
   if columns >= 40 and rows >= 16 and desk.app.form is none {
-    expect shown.contains("{model.shown_adjustment(job)} {expected_total(job)} ─")
+    expect shown.contains("{whole} ─") and warned.contains("{whole} {outdated}")
   }
+
+  parts: List<Text> = [
+    model.shown_adjustment(job),
+    "Total {model.shown_total(job)}",
+    model.shown_verdict(job),
+  ]
+  for part in parts {
+    if has_wrapped(shown, part) { expect has_wrapped(warned, part) }
+  }
+
+  // Two columns are all padding, so no number of rows would show the total.
+  if columns > 2 and has_wrapped(warned, "The proof") and desk.app.form is none {
+    expect has_wrapped(warned, expected_total(job))
+  }
+}
+
+// A narrow screen may break a row inside a word.
+fn has_wrapped(shown: Str, text: Str) -> Bool {
+  shown.replace(" ", "").contains(text.replace(" ", ""))
 }
 
 test "no page misleads on a screen of any size" (case: Case, columns: u8, rows: u8) {
@@ -459,4 +494,16 @@ test "exact isn't parted from its Not" {
   check_size(Case.plain_miss.job(), "e", 17, 23)
   check_size(Case.plain_miss.job(), "", 10, 23)
   check_size(Case.added_miss.job(), "e", 11, 42)
+}
+
+test "a form doesn't cover the warning" {
+  var desk = Desk(conquest())
+  desk.app.set_sheet(:unreadable)
+  desk.press(each("e", "yx\r\r", "+", "vn"))
+  expect desk.app.form is not none and desk.shows(outdated) and desk.shows("Total 857 Exact")
+}
+
+test "the warning follows the verdict of an empty line, or of one that fills its rows" {
+  job = commission_of(857, List.filled(each(0, 30), "tayyibetün: tı ye be te"))
+  check_size(job, "", each(40, 80), each(9, 16, 24))
 }

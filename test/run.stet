@@ -1,6 +1,7 @@
 // Types into the built program, PROGRAM, on a terminal of its own, and checks what it draws and
 // saves.
 import exec
+import file_details
 import io
 import net
 import random
@@ -16,8 +17,8 @@ fn wait_for(terminal: net.Conn, edit screen: tui.Pane, text: Str) {
   }
 }
 
-// Each step has the keys to type and the text to wait for. Then it quits, and returns the sheet.
-fn sheet_after(steps: [(Str, Str)]) -> Text {
+// Each step has the keys to type and the text to wait for. Then it quits.
+fn play(steps: [(Str, Str)]) {
   program = settings.program("PROGRAM") else panic("PROGRAM isn't set")
   options = exec.Start {
     input: :terminal,
@@ -41,6 +42,10 @@ fn sheet_after(steps: [(Str, Str)]) -> Text {
   // Read to the end, since it can't end while the terminal's buffer is full.
   while tasks.limit_waits(30s, () => terminal.next()) is not none {}
   if not exec.wait_for_end(child) is :exited(0) { panic("it didn't end cleanly") }
+}
+
+fn sheet_after(steps: [(Str, Str)]) -> Text {
+  play(steps)
   io.read_text("job/proof-sheet.txt")
 }
 
@@ -56,6 +61,15 @@ fn check_readme_example() {
   if not sheet.contains("beldetün tayyibetün") or not sheet.ends_with("Result      Exact\n") {
     panic("the sheet is wrong: {sheet}")
   }
+}
+
+const outdated = "The proof sheet is out of date."
+
+// Reading a pipe would wait for ever.
+fn check_pipe_as_sheet() {
+  io.remove("job/proof-sheet.txt")
+  file_details.make_pipe("job/proof-sheet.txt", 0o600)
+  play([("", outdated)])
 }
 
 // The search's work grows with the year less the adjustment, so both are at their limits.
@@ -77,10 +91,12 @@ fn check_largest_goal() {
   )
   sheet = sheet_after([("f", "More than 100 lines"), ("\rp", "Saved the proof sheet")])
   if not sheet.contains("19998 - 9999 = 9999") { panic("the sheet is wrong: {sheet}") }
+  play([("x", outdated)])
 }
 
 fn main() {
   check_readme_example()
+  check_pipe_as_sheet()
   io.remove_tree("job")
   check_largest_goal()
 }
