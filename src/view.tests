@@ -2,6 +2,7 @@
 import unicode
 import ./commission { Adjustment, Amount, Place, Word }
 import ./model
+import ./proof_sheet
 import ./samples { commission_of, conquest }
 
 const down = "\x1b[B"
@@ -506,4 +507,29 @@ test "a form doesn't cover the warning" {
 test "the warning follows the verdict of an empty line, or of one that fills its rows" {
   job = commission_of(857, List.filled(each(0, 30), "tayyibetün: tı ye be te"))
   check_size(job, "", each(40, 80), each(9, 16, 24))
+}
+
+const two_beldes = "belde: be lam dal he / belde: be lam dal te"
+
+test "suggestions spell out the words that share a reading" {
+  job = commission_of(462, [two_beldes, "tayyibe: tı ye be he / tayyibe: tı ye be te"])
+  var desk = Desk(job)
+  desk.press("f")
+  expect desk.shows("2 lines make the year.")
+  expect desk.selected() == "belde (be lam dal he) tayyibe (tı ye be te) 1 change Total 462 Exact"
+  desk.press(down)
+  expect desk.selected() == "belde (be lam dal te) tayyibe (tı ye be he) 1 change Total 462 Exact"
+
+  desk.press("\r")
+  expect desk.line() == "belde tayyibe" and not desk.render().text().contains("(")
+  expect proof_sheet.render(desk.app.job).lines().has("Line  belde tayyibe")
+  expect not proof_sheet.render(desk.app.job).contains("(")
+}
+
+test "so do the nearest lines, and a word with one spelling is left plain" {
+  var desk = Desk(commission_of(450, [two_beldes, "tayyibe: tı ye be he"]))
+  desk.press("f")
+  expect desk.selected() == "belde (be lam dal he) tayyibe 0 changes Total 67 Not exact: 383 short"
+  desk.press(down)
+  expect desk.selected() == "belde (be lam dal te) tayyibe 1 change Total 462 Not exact: 12 over"
 }
