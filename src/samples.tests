@@ -27,3 +27,32 @@ pub fn commission_of(year: Year?, places: [Str]) -> Commission {
 pub fn conquest() -> Commission {
   commission_of(857, ["beldetün: be lam dal te", "tayyibetün: tı ye be te"])
 }
+
+// Readings as they may be typed or pasted, and what she sees of each.
+pub table Reading | typed: Str      | seen: Str {
+  absent          | ""              | ""
+  plain           | "dâr ı"         | "dâr ı"
+  decomposed      | "da\u{302}r ı"  | "dâr ı"
+  marked          | "dâr ı\u{200f}" | "dâr ı"
+  no_break        | "dâr\u{a0}ı"    | "dâr ı"
+  unaccented      | "dar ı"         | "dar ı"
+  capital         | "Dâr ı"         | "Dâr ı"
+  like_letters    | "be-he"         | "be-he"
+}
+
+// All but the last are worth 7.
+pub table Letters | names: Str {
+  be_he           | "be he"
+  he_be           | "he be"
+  ze              | "ze"
+  unknown         | "be hemze"
+}
+
+// There are few of these, so that drawn words often share a reading or a spelling.
+pub data SimilarWord { reading: Reading, letters: Letters }
+
+pub type SimilarWords = List<SimilarWord> where 1 <= it.size <= 5
+
+pub fn SimilarWord.word(self) -> Word {
+  Word { reading: @reading.typed, letters: letters.parse_names(@letters.names) }
+}

@@ -3,7 +3,7 @@ import unicode
 import ./commission { Adjustment, Amount, Place, Word }
 import ./model
 import ./proof_sheet
-import ./samples { commission_of, conquest }
+import ./samples { SimilarWord, SimilarWords, commission_of, conquest }
 
 const down = "\x1b[B"
 const escape = "\x1b"
@@ -532,4 +532,28 @@ test "so do the nearest lines, and a word with one spelling is left plain" {
   expect desk.selected() == "belde (be lam dal he) tayyibe 0 changes Total 67 Not exact: 383 short"
   desk.press(down)
   expect desk.selected() == "belde (be lam dal te) tayyibe 1 change Total 462 Not exact: 12 over"
+}
+
+fn name_seen(word: SimilarWord) -> Text {
+  if word.reading is :absent { word.letters.names.replace(" ", "-") } else { word.reading.seen }
+}
+
+// The last place has a word of the same name too, which isn't one of the choices.
+test "a suggestion shows a word's letters just when its name leaves them in doubt" (
+  words: SimilarWords,
+  is_locked: Bool,
+) {
+  var job = commission_of(each(8, 9), ["dâr ı: elif"])
+  job.places.insert(0, Place { words: words.map(word => word.word()), is_locked })
+  var desk = Desk(job)
+  desk.press("f")
+  :suggestions(found) = copy desk.app.page else return
+  for line in found.lines {
+    used = words[line.places[0].chosen]
+    is_in_doubt =
+      words.any(other => name_seen(other) == name_seen(used) and other.letters != used.letters)
+    expect desk.selected().count("(") == if is_in_doubt { 1 } else { 0 }
+    expect desk.selected().contains(" ({used.letters.names}) dâr ı ") == is_in_doubt
+    desk.press(down)
+  }
 }
