@@ -18,6 +18,7 @@
 6. The proof sheet shows every letter of the line with its value, and they add up to its total.
 7. What I've entered isn't lost without my being told.
 8. If the saved proof sheet isn't that of my commission as it stands, the screen tells me, and otherwise it doesn't.
+9. I can tell which spelling of a word each suggestion uses.
 
 ## Other rules
 - Letter names are separated by spaces or commas. Capitals are lowered as in Turkish, so `ELİF` is elif and `TI` is tı. Invisible characters, which a paste may bring, are dropped. Accents count, and a near spelling is an unknown letter, never a guess.
@@ -29,6 +30,7 @@
 - A name in commission.json is used as it's written there. Editing only a word's reading or a letter's value keeps it. If she changes the Letters or Name field, all of that field is read as typed.
 - Renaming a letter in the table doesn't respell any word.
 - A word with no reading is shown as its letters, joined by hyphens.
+- Two words are shown under the same name if they differ only in invisible characters, in spacing or in how an accent was typed. Capitals and accents count. A suggestion spells a word out even if its namesake can't be used, because of a lock or an unknown letter.
 - A screen that's too small cuts text off with an ellipsis. If it cuts a verdict short, the total before it still shows the adjustment.
 - Undo goes back as far as the start of this run.
 - A proof sheet can be saved for any line, and says if it isn't exact. It changes only when `p` is pressed, which replaces the last one. It doesn't list unused alternatives.

@@ -53,11 +53,17 @@ pub fn customary_table() -> ValueTable { Map.of_pairs(customary_values) }
 // is the capital of ı. Accents are kept, since sin and şın are different letters. Invisible
 // characters are dropped, since she couldn't tell two names apart by them.
 pub fn parse_names(typed: Str) -> List<Name> {
-  visible = unicode.split_where(typed, unicode.is_default_ignorable).join("")
-  lowered = unicode.lower(unicode.nfc(visible).replace("I", "ı").replace("İ", "i"))
+  lowered = unicode.lower(visible_form(typed).replace("I", "ı").replace("İ", "i"))
 
   // Some accents compose only with the small letter, as in ẖ.
   unicode.words(unicode.nfc(lowered).replace(",", " ")).map(name => Name(name))
+}
+
+// Texts that differ only in invisible characters, in their spacing or in how their accents were
+// typed have the same visible form.
+pub fn visible_form(text: Str) -> Text {
+  visible = unicode.split_where(text, unicode.is_default_ignorable).join("")
+  unicode.words(unicode.nfc(visible)).join(" ")
 }
 
 // Returns the sum of the letters' values, or none if the table lacks any of them.

@@ -1,9 +1,21 @@
 // How a commission is put into words. The screen and the proof sheet both use these, so that
 // neither can show a total or a verdict without its adjustment.
-import ./commission { Adjustment, Commission, Word, excess, has_total, is_exact, line_worth }
+import ./commission { Adjustment, Commission, Place, Word, excess, has_total, is_exact, line_worth }
 import ./letters { ValueTable }
 
 pub fn line(job: Commission) -> Text { job.places.map(place => place.word().title()).join(" ") }
+
+// The word that a place uses, with its letters if its title alone could mean another spelling
+// there. For example, "belde (be lam dal te)".
+pub fn distinct_title(place: Place) -> Text {
+  word = place.word()
+  seen = letters.visible_form(word.title())
+  has_namesake = place.words.any(other => {
+    other.letters != word.letters and letters.visible_form(other.title()) == seen
+  })
+
+  if has_namesake { "{word.title()} ({word.letters.join(" ")})" } else { word.title() }
+}
 
 // A number that isn't known is shown as a question mark.
 pub fn number(value: Int?) -> Text {

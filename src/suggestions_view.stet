@@ -46,7 +46,7 @@ fn marked_words(line: Commission, changed: [Bool]) -> List<tui.Run> {
   for at, place in line.places {
     if at > 0 { runs.push(tui.Run { text: " " }) }
     style = Style { bold: changed[at], underline: changed[at] }
-    runs.push(tui.Run { text: place.word().title(), style })
+    runs.push(tui.Run { text: phrases.distinct_title(place), style })
   }
 
   runs
