@@ -9,6 +9,7 @@ import ./commission { Commission }
 import ./main
 import ./phrases
 import ./proof_sheet
+import ./samples { commission_of }
 
 fn screen(window: HostProcess) -> Text {
   var pane = tui.Pane.new(80, 24, 0)
@@ -261,4 +262,21 @@ test "whatever she does, the warning shows just when the sheet differs, and only
 // A save that fails at its last step has already replaced the sheet.
 test "wherever a p fails, the warning is true to the folder" with scenarios {
   check_warning([:change(:year_858), :print_failing(each(0..=6)), :undo])
+}
+
+test "a saved commission keeps its repeats, and either can be edited and left as it is"
+    with scenarios {
+  scenarios.run(main.main, autostart: false, () => {
+    job = commission_of(505, ["şehr: şın he re / şehr: şın he re"])
+    scenarios.write_file("job/commission.json", json.encode(job))
+    window = open_window()
+    for keys in ["e\r\r", "{down}e\r\r"] {
+      settle(window, keys)
+      expect screen(window).count("şın 300") == 2 and not screen(window).contains("Edit a word")
+    }
+
+    press(window, "f", "2 lines make the year.")
+    quit(window)
+    expect saved_job() == job
+  })
 }

@@ -557,3 +557,21 @@ test "a suggestion shows a word's letters just when its name leaves them in doub
     desk.press(down)
   }
 }
+
+// Ctrl-U empties a field.
+const clear = "\x15"
+const repeat_refusal = "That place already has this word."
+const two_cities = "şehr: şın he re / beldetün: be lam dal te"
+
+test "a word that its place already has is refused, and the form stays open" {
+  job = commission_of(857, [two_cities])
+  var desk = Desk(job)
+  desk.press(each("aŞIN, HE, RE\rşehr\r", "{down}e{clear}şın he re\r{clear}şehr\r"))
+  expect desk.shows(repeat_refusal) and desk.shows("Reading şehr") and desk.app.job == job
+}
+
+test "the same letters may have another reading, and the same word another place" {
+  var desk = Desk(commission_of(857, [two_cities]))
+  desk.press("aşın he re\rşehir\rnşın he re\rşehr\r")
+  expect desk.app.job == commission_of(857, ["{two_cities} / şehir: şın he re", "şehr: şın he re"])
+}
