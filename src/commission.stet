@@ -14,6 +14,11 @@ pub fn Word.title(self) -> Text {
   if @reading.is_empty() { @letters.join("-") } else { @reading }
 }
 
+// The words have the same letters, and readings that she couldn't tell apart.
+pub fn Word.is_same_as(self, other: Word) -> Bool {
+  @letters == other.letters and letters.visible_form(@reading) == letters.visible_form(other.reading)
+}
+
 // A position in the line, with every word that the calligrapher would accept there.
 pub data Place { words: List<Word>, chosen: Size = 0, is_locked: Bool = false }
   where chosen < words.size

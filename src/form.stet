@@ -137,6 +137,12 @@ spec fn sets_words(before: [Place], after: [Place], at: Int, words: [Word]) -> B
     and after[at].chosen == before[at].chosen
 }
 
+spec fn has_no_repeats(place: Place) -> Bool {
+  every at, word in place.words {
+    every earlier in 0..at { not place.words[earlier].is_same_as(word) }
+  }
+}
+
 pub fn Form.apply(self, edit job: Commission) {
   claim locked_words(job.places) == locked_words(old job.places)
   claim if @purpose is :word(spot) and is_locked_word(old job.places, spot) { fails }
@@ -144,6 +150,11 @@ pub fn Form.apply(self, edit job: Commission) {
   claim changes_only_its_part(@purpose, old job, job)
   claim if succeeds and @typed_word() returns word {
     puts_word(@purpose, word, old job.places, job.places)
+  }
+
+  // No form puts a word in one place twice.
+  claim if every place in old job.places { has_no_repeats(place) } {
+    every place in job.places { has_no_repeats(place) }
   }
 
   // Only the letter that's being edited can lose its value.

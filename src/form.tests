@@ -1,4 +1,4 @@
-import ./samples { commission_of, conquest }
+import ./samples { SimilarWord, SimilarWords, commission_of, conquest }
 
 // Returns the commission after a form with this in its first field.
 fn after(purpose: Purpose, first: Str, second: Str = "") -> Commission {
@@ -91,4 +91,42 @@ test "a form can't edit a locked word, but can edit its alternative" {
   expect job == before
   Form { purpose: :word(Spot { place: 0, word: 1 }), first: "cim" }.apply(edit job)
   expect job == commission_of(1, ["!elif / cim"])
+}
+
+fn looks_same(one: SimilarWord, other: SimilarWord) -> Bool {
+  one.letters == other.letters and one.reading.seen == other.reading.seen
+}
+
+// The place may have repeats already, as a saved one may.
+test "a word is refused just when it would be a new repeat in its own place" (
+  words: SimilarWords,
+  typed: SimilarWord,
+) {
+  places: List<Place> = [
+    Place { words: words.map(word => word.word()) },
+    Place { words: [typed.word()] },
+  ]
+  is_there = words.any(word => looks_same(word, typed))
+  var cases: List<(Purpose, Bool)> = [(:new_place(0), false), (:alternative(0), is_there)]
+  for at, edited in words {
+    cases.push((:word(Spot { place: 0, word: at }), is_there and not looks_same(edited, typed)))
+  }
+
+  for (purpose, is_refused) in cases {
+    var job = Commission { ..conquest(), places }
+    filled = Form { ..Form(purpose, job), first: typed.letters.names, second: typed.reading.typed }
+    if is_refused {
+      expect filled.apply(edit job) fails Refusal {
+        message: "That place already has this word.",
+        ..,
+      }
+    } else {
+      expect filled.apply(edit job) succeeds
+    }
+  }
+}
+
+test "any word that's saved twice can be left as it was" (word: Word) {
+  var job = Commission { ..conquest(), places: [Place { words: [word, word] }] }
+  expect Form(:word(Spot { place: 0, word: each(0, 1) }), job).apply(edit job) succeeds
 }
