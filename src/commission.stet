@@ -16,7 +16,8 @@ pub fn Word.title(self) -> Text {
 
 // The words have the same letters, and readings that she couldn't tell apart.
 pub fn Word.is_same_as(self, other: Word) -> Bool {
-  @letters == other.letters and letters.visible_form(@reading) == letters.visible_form(other.reading)
+  @letters == other.letters
+    and letters.visible_form(@reading) == letters.visible_form(other.reading)
 }
 
 // A position in the line, with every word that the calligrapher would accept there.

@@ -76,6 +76,12 @@ pub fn Form.typed_word(self) -> Word {
   Word { reading: unicode.trim(@second), letters: spelling }
 }
 
+fn check_is_new(place: Place, word: Word) {
+  if place.words.any(other => other.is_same_as(word)) {
+    fail Refusal { message: "That place already has this word." }
+  }
+}
+
 fn parse_year(typed: Str) -> Year {
   if unicode.trim(typed).to_int() is some(number) and Year.of(number) is some(year) { return year }
   fail Refusal { message: "The year has to be a whole number from 1 to 9999." }
@@ -137,10 +143,8 @@ spec fn sets_words(before: [Place], after: [Place], at: Int, words: [Word]) -> B
     and after[at].chosen == before[at].chosen
 }
 
-spec fn has_no_repeats(place: Place) -> Bool {
-  every at, word in place.words {
-    every earlier in 0..at { not place.words[earlier].is_same_as(word) }
-  }
+spec fn has_word(place: Place, word: Word) -> Bool {
+  any other in place.words { other.is_same_as(word) }
 }
 
 pub fn Form.apply(self, edit job: Commission) {
@@ -153,8 +157,16 @@ pub fn Form.apply(self, edit job: Commission) {
   }
 
   // No form puts a word in one place twice.
-  claim if every place in old job.places { has_no_repeats(place) } {
-    every place in job.places { has_no_repeats(place) }
+  claim if every place in old job.places {
+    every at, word in place.words {
+      every earlier in 0..at { not place.words[earlier].is_same_as(word) }
+    }
+  } {
+    every place in job.places {
+      every at, word in place.words {
+        every earlier in 0..at { not place.words[earlier].is_same_as(word) }
+      }
+    }
   }
 
   // Only the letter that's being edited can lose its value.
@@ -182,24 +194,38 @@ pub fn Form.apply(self, edit job: Commission) {
     }
   }
 
-  // A word is refused only if it has no letters or is locked.
-  claim if fails and @typed_names().size > 0 {
+  // A word that has letters is refused just if it's locked, or would be a new repeat.
+  claim if @typed_word() returns word {
     match @purpose {
-      :new_place(_) | :alternative(_) => false
-      :word(spot) => is_locked_word(old job.places, spot)
+      :new_place(_) => succeeds
+      :alternative(at) => fails == has_word((old job.places)[at], word)
+      :word(spot) => {
+        place = (old job.places)[spot.place]
+        fails
+          == (is_locked_word(old job.places, spot)
+            or (has_word(place, word) and not place.words[spot.word].is_same_as(word)))
+      }
       :year_and_client | :adjustment | :new_letter | :letter(_) => true
     }
   }
 
   match @purpose {
     :new_place(at) => job.places.insert(at, Place { words: [@typed_word()] })
-    :alternative(at) => job.places[at].words.push(@typed_word())
+    :alternative(at) => {
+      word = @typed_word()
+      check_is_new(job.places[at], word)
+      job.places[at].words.push(word)
+    }
     :word(spot) => {
       wording.check_unlocked(job.places, spot) catch locked {
         fail Refusal { message: locked.message() }
       }
 
-      job.places[spot.place].words[spot.word] = @typed_word()
+      // A saved commission may have repeats, and she can leave one as it is.
+      word = @typed_word()
+      edit place = job.places[spot.place]
+      if not place.words[spot.word].is_same_as(word) { check_is_new(place, word) }
+      place.words[spot.word] = word
     }
     :year_and_client => {
       job.year = parse_year(@first)
