@@ -575,3 +575,29 @@ test "the same letters may have another reading, and the same word another place
   desk.press("aşın he re\rşehir\rnşın he re\rşehr\r")
   expect desk.app.job == commission_of(857, ["{two_cities} / şehir: şın he re", "şehr: şın he re"])
 }
+
+const backspace = "\x7f"
+
+test "a refused year or amount is corrected in its own field" {
+  var desk = Desk(conquest())
+  desk.press("y{clear}14480\rAyşe\r")
+  expect desk.shows("The year has to be")
+  desk.press("{backspace}\r\r")
+  expect desk.app.job.year == 1448 and desk.app.job.client == "Ayşe"
+
+  desk.press("+3x\relif-be\r")
+  expect desk.shows("The amount has to be")
+  desk.press("{backspace}\r\r")
+  expect desk.app.job.adjustment == Adjustment { amount: 3, reason: "elif-be" }
+}
+
+test "a refused letter has the cursor in Value, unless its name is wrong too" {
+  var desk = Desk(conquest())
+  desk.press("vnhemze\r1x\r")
+  expect desk.session.focused_name() == "Value"
+  desk.press("{backspace}\r")
+  expect desk.app.job.values.get("hemze") == 1
+
+  desk.press("nbe\rx\r")
+  expect desk.session.focused_name() == "Name" and desk.shows("The table already has be.")
+}
