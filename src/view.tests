@@ -601,3 +601,46 @@ test "a refused letter has the cursor in Value, unless its name is wrong too" {
   desk.press("nbe\rx\r")
   expect desk.session.focused_name() == "Name" and desk.shows("The table already has be.")
 }
+
+// Each way that each form can be refused, with the keys that open it.
+table Mistake       | opening: Str | first: Str  | second: Str | is_in_first: Bool {
+  no_letters_after  | "n"          | ","         | "şehr"      | true
+  no_letters_before | "i"          | ""          | "şehr"      | true
+  empty_alternative | "a"          | " "         | "şehr"      | true
+  emptied_word      | "e"          | ""          | "şehr"      | true
+  repeat_added      | "a"          | "şın he re" | "şehr"      | true
+  repeat_by_edit    | "\x1b[Be"    | "şın he re" | "şehr"      | true
+  year              | "y"          | "14480"     | "Ayşe"      | true
+  amount            | "+"          | "3x"        | "elif-be"   | true
+  two_names         | "vn"         | "lam elif"  | "31"        | true
+  taken_name        | "vn"         | "be"        | "2"         | true
+  new_value         | "vn"         | "hemze"     | "1x"        | false
+  name_and_value    | "vn"         | ""          | "x"         | true
+  taken_rename      | "ve"         | "be"        | "1"         | true
+  edited_value      | "ve"         | "elif"      | "10000"     | false
+  rename_and_value  | "ve"         | "be"        | "x"         | true
+}
+
+// Keys that leave the cursor anywhere in a field: Left, Right, Home and End.
+const cursor_keys: List<Text> = ["\x1b[D", "\x1b[C", "\x1b[H", "\x1b[F"]
+
+test "after any refusal, the next key goes at the end of the wrong field, and nothing is lost" (
+  moves: [u8; 3],
+) {
+  mistake = each(Mistake.all)
+  job = commission_of(857, [two_cities])
+  wander = moves[..].map(move => cursor_keys[move % cursor_keys.size]).join("")
+  var desk = Desk(job)
+  desk.press("{mistake.opening}{clear}{mistake.first}{wander}\r{clear}{mistake.second}{wander}\r")
+
+  // She may try it again as it is.
+  if each(false, true) {
+    desk.press(if mistake.is_in_first { "{wander}\r\r" } else { "{wander}\r" })
+  }
+
+  desk.press("#")
+  (in_first, in_second) = if mistake.is_in_first { ("#", "") } else { ("", "#") }
+  expect desk.app.form?.first == "{mistake.first}{in_first}"
+  expect desk.app.form?.second == "{mistake.second}{in_second}"
+  expect desk.app.job == job
+}
