@@ -6,7 +6,6 @@
 - **Where does her table come from?** A new commission starts with the customary ebced values, or with the table of an earlier commission, and she can change any of it. Each commission keeps its own copy, so a later change can't spoil an earlier proof.
 - **How large can a number be?** The spec doesn't say. A year, a letter's value and an adjustment have at most four digits, because the search's time and memory grow with the year.
 - **Does rule 7 cover a form that's still open, or a hand edit while the program runs?** Not here. Ctrl-C or closing the window drops the form, and the next save overwrites the hand edit, both without a message. The alternative is to ask first, where that's possible.
-- **Where should the cursor go when a form is refused?** It stays in the second field, even if the mistake is in the first, so a corrected year can be typed into the client's name. The alternative is to move it to the field that's wrong.
 
 ## Rules that must always hold
 1. A line is called exact only when its total, with any adjustment that I stated, is the year.
@@ -18,6 +17,7 @@
 7. What I've entered isn't lost without my being told.
 8. If the saved proof sheet isn't that of my commission as it stands, the screen tells me, and otherwise it doesn't.
 9. I can tell which spelling of a word each suggestion uses.
+10. A refused form changes nothing, and loses nothing that I typed.
 
 ## Other rules
 - Letter names are separated by spaces or commas. Capitals are lowered as in Turkish, so `ELİF` is elif and `TI` is tı. Invisible characters, which a paste may bring, are dropped. Accents count, and a near spelling is an unknown letter, never a guess.
@@ -31,6 +31,7 @@
 - A word with no reading is shown as its letters, joined by hyphens.
 - Two words are shown under the same name if they differ only in invisible characters, in spacing or in how an accent was typed. Capitals and accents count. A suggestion spells a word out even if its namesake can't be used, because of a lock or an unknown letter.
 - A form refuses a word that has the letters and the reading of another in its place, with readings compared in that same way. A form that leaves its word as it was is accepted. Repeats in a saved commission are kept, and the search counts each as a choice.
+- When a form is refused, the cursor goes to the end of the field that's wrong, or of the first if both are. For a repeated word, that's Letters.
 - A screen that's too small cuts text off with an ellipsis. If it cuts a verdict short, the total before it still shows the adjustment.
 - Undo goes back as far as the start of this run.
 - A proof sheet can be saved for any line, and says if it isn't exact. It changes only when `p` is pressed, which replaces the last one. It doesn't list unused alternatives.

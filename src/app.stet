@@ -76,9 +76,18 @@ pub fn App.open_form(edit self, purpose: Purpose) { @form = Form(purpose, @job) 
 pub fn App.submit_form(edit self) {
   claim locked_words(@job.places) == locked_words(old @job.places)
 
+  // A refused form changes nothing, and loses nothing that she typed.
+  claim if old @form is not none and @form is none { Form.apply returned _ }
+  claim if @form is some(kept) {
+    identical(@job, old @job)
+      and old @form is some(before)
+      and (kept.purpose, kept.first, kept.second) == (before.purpose, before.first, before.second)
+  }
+
   var submitted = @form.take() else return
   submitted.apply(edit @job) catch refusal {
-    submitted.problem = refusal.message
+    submitted.refusal = refusal
+    submitted.times_refused += 1
     @form = submitted
     return
   }

@@ -20,11 +20,15 @@ pub data Form {
   second: Text = "",
   // The names of the word or the letter that's being edited, which `first` starts with.
   original_names: List<Name> = [],
-  // Why the form was refused.
-  problem: Text = "",
+  // Why the form was last refused.
+  refusal: Refusal? = none,
+  times_refused: Size = 0,
 }
 
-pub data Refusal { message: Text }
+pub type Field = first | second
+
+// `field` is the one that's wrong, or the first if both are.
+pub data Refusal { field: Field, message: Text }
 
 // A form that changes something starts with what's there now.
 pub fn Form.new(purpose: Purpose, job: Commission) -> Form {
@@ -72,19 +76,19 @@ pub fn Form.typed_word(self) -> Word {
   claim if succeeds { result.letters == @typed_names() }
 
   spelling = Spelling.of(@typed_names())
-    else fail Refusal { message: "A word needs at least one letter." }
+    else fail Refusal { field: :first, message: "A word needs at least one letter." }
   Word { reading: unicode.trim(@second), letters: spelling }
 }
 
 fn check_is_new(place: Place, word: Word) {
   if place.words.any(other => other.is_same_as(word)) {
-    fail Refusal { message: "That place already has this word." }
+    fail Refusal { field: :first, message: "That place already has this word." }
   }
 }
 
 fn parse_year(typed: Str) -> Year {
   if unicode.trim(typed).to_int() is some(number) and Year.of(number) is some(year) { return year }
-  fail Refusal { message: "The year has to be a whole number from 1 to 9999." }
+  fail Refusal { field: :first, message: "The year has to be a whole number from 1 to 9999." }
 }
 
 // An empty amount, or 0, means that there's no adjustment.
@@ -95,21 +99,25 @@ fn Form.typed_adjustment(self) -> Adjustment? {
     return Adjustment { amount, reason: unicode.trim(@second) }
   }
 
-  fail Refusal { message: "The amount has to be a whole number from -9999 to +9999." }
+  fail Refusal {
+    field: :first,
+    message: "The amount has to be a whole number from -9999 to +9999.",
+  }
 }
 
 // The name can't be another letter's, since that one's value would be lost.
 fn Form.typed_letter(self, values: ValueTable) -> (Name, Value) {
-  [name] = @typed_names() else fail Refusal { message: "A letter's name is one word." }
+  [name] = @typed_names()
+    else fail Refusal { field: :first, message: "A letter's name is one word." }
   if values.has(name) and @purpose != :letter(name) {
-    fail Refusal { message: "The table already has {name}." }
+    fail Refusal { field: :first, message: "The table already has {name}." }
   }
 
   if unicode.trim(@second).to_int() is some(number) and Value.of(number) is some(value) {
     return (name, value)
   }
 
-  fail Refusal { message: "The value has to be a whole number from 0 to 9999." }
+  fail Refusal { field: :second, message: "The value has to be a whole number from 0 to 9999." }
 }
 
 spec fn number_in(field: Str) -> Int? { unicode.trim(field).to_int() }
@@ -209,6 +217,14 @@ pub fn Form.apply(self, edit job: Commission) {
     }
   }
 
+  // The second field is blamed just when the first is right, which only a letter's form allows.
+  claim if fails Refusal { field, .. } {
+    (field is :second)
+      == (@purpose is :new_letter | :letter(_)
+        and @typed_names() is [name]
+        and (@purpose == :letter(name) or not (old job.values).has(name)))
+  }
+
   match @purpose {
     :new_place(at) => job.places.insert(at, Place { words: [@typed_word()] })
     :alternative(at) => {
@@ -218,7 +234,7 @@ pub fn Form.apply(self, edit job: Commission) {
     }
     :word(spot) => {
       wording.check_unlocked(job.places, spot) catch locked {
-        fail Refusal { message: locked.message() }
+        fail Refusal { field: :first, message: locked.message() }
       }
 
       // A saved commission may have repeats, and she can leave one as it is.

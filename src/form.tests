@@ -36,6 +36,7 @@ test "a form that's submitted as it opened changes nothing" (amount: Amount) {
 test "a letter that's pasted with an invisible mark is still that letter" {
   expect after(:new_place(0), "be\u{200f} elif").letter_total() == 860
   expect after(:new_letter, "\u{200e}be", "9") fails Refusal {
+    field: :first,
     message: "The table already has be.",
   }
 }
@@ -79,7 +80,10 @@ test "a letter needs one new name and a whole value" {
 test "a letter that's renamed keeps its row, and can't replace another" {
   renamed = after(:letter("be"), "ba", "2")
   expect renamed.values.keys()[..3] == ["elif", "ba", "cim"] and renamed.unknown_letters() == ["be"]
-  expect after(:letter("be"), "cim", "2") fails Refusal { message: "The table already has cim." }
+  expect after(:letter("be"), "cim", "2") fails Refusal {
+    field: :first,
+    message: "The table already has cim.",
+  }
 }
 
 test "a form can't edit a locked word, but can edit its alternative" {
@@ -87,7 +91,7 @@ test "a form can't edit a locked word, but can edit its alternative" {
   var job = copy before
   expect Form { purpose: :word(Spot { place: 0, word: 0 }), first: "cim" }.apply(
     edit job
-  ) fails Refusal { message: "Place 1 is locked. Press l to unlock it." }
+  ) fails Refusal { field: :first, message: "Place 1 is locked. Press l to unlock it." }
   expect job == before
   Form { purpose: :word(Spot { place: 0, word: 1 }), first: "cim" }.apply(edit job)
   expect job == commission_of(1, ["!elif / cim"])
@@ -117,8 +121,8 @@ test "a word is refused just when it would be a new repeat in its own place" (
     filled = Form { ..Form(purpose, job), first: typed.letters.names, second: typed.reading.typed }
     if is_refused {
       expect filled.apply(edit job) fails Refusal {
+        field: :first,
         message: "That place already has this word.",
-        ..,
       }
     } else {
       expect filled.apply(edit job) succeeds

@@ -46,11 +46,17 @@ fn form_dialog(edit app: App) {
   ui.dialog("form", words.title, width: :fixed(66), () => {
     ui.text(words.hint, style: muted)
     ui.separator()
-    if field(words.first, edit open.first) { ui.focus(words.second) }
-    if field(words.second, edit open.second) { is_submitted = true }
+
+    // Each refusal renames the component, so its fields start again with the cursor at the end.
+    ui.component("attempt {open.times_refused}", () => {
+      if field(words.first, edit open.first) { ui.focus(words.second) }
+      if field(words.second, edit open.second) { is_submitted = true }
+      ui.autofocus(if open.refusal?.field == :second { words.second } else { words.first })
+    })
+
     if open.purpose is :new_place(_) | :alternative(_) | :word(_) { preview(app.job, open) }
     ui.separator()
-    if not open.problem.is_empty() { ui.text(open.problem, style: alarming) }
+    if open.refusal is some(refusal) { ui.text(refusal.message, style: alarming) }
     ui.label("Enter next or done  Tab other field  Esc cancel", style: muted)
     if ui.is_pressed(:escape) { is_canceled = true }
   })

@@ -644,3 +644,9 @@ test "after any refusal, the next key goes at the end of the wrong field, and no
   expect desk.app.form?.second == "{mistake.second}{in_second}"
   expect desk.app.job == job
 }
+
+test "keys that are typed ahead of a refusal go to the wrong field's end too" {
+  var desk = Desk(conquest())
+  desk.press("yxx\r\r{backspace}\r\r{backspace}\r\ry{clear}14480\x1b[H\rAyşe\r{backspace}\r\r")
+  expect desk.app.job.year == 1448 and desk.app.job.client == "Ayşe"
+}
