@@ -29,3 +29,13 @@ test "an unknown letter is a question mark, and so is any total that it's in" {
   expect total(job) == "? + 3 = ?"
   expect verdict(job) == "No total, since the table has no value for hemze"
 }
+
+// A name like this comes from a hand edit of commission.json.
+test "a letter whose name has a space isn't shown like two letters" {
+  words: List<Word> = [
+    Word { reading: "lâ", letters: ["lam elif"] },
+    Word { reading: "lâ", letters: ["lam", "elif"] },
+  ]
+  expect distinct_title(Place { words, chosen: 0 }) == `lâ ("lam elif")`
+  expect distinct_title(Place { words, chosen: 1 }) == "lâ (lam elif)"
+}
