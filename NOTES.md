@@ -29,7 +29,7 @@
 - A name in commission.json is used as it's written there. Editing only a word's reading or a letter's value keeps it. If she changes the Letters or Name field, all of that field is read as typed.
 - Renaming a letter in the table doesn't respell any word.
 - A word with no reading is shown as its letters, joined by hyphens.
-- Two words are shown under the same name if they differ only in invisible characters, in spacing or in how an accent was typed. Capitals and accents count. A suggestion spells a word out even if its namesake can't be used, because of a lock or an unknown letter.
+- Two words are shown under the same name if they differ only in invisible characters, in spacing or in how an accent was typed. Capitals and accents count. A suggestion spells a word out even if its namesake can't be used, because of a lock or an unknown letter. A hand-edited letter's name that has a space is put in quotes there.
 - A form refuses a word that has the letters and the reading of another in its place, with readings compared in that same way. A form that leaves its word as it was is accepted. Repeats in a saved commission are kept, and the search counts each as a choice.
 - When a form is refused, the cursor goes to the end of the field that's wrong, or of the first if both are. For a repeated word, that's Letters.
 - A screen that's too small cuts text off with an ellipsis. If it cuts a verdict short, the total before it still shows the adjustment.

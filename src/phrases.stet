@@ -14,7 +14,9 @@ pub fn distinct_title(place: Place) -> Text {
     other.letters != word.letters and letters.visible_form(other.title()) == seen
   })
 
-  if has_namesake { "{word.title()} ({word.letters.join(" ")})" } else { word.title() }
+  if not has_namesake { return word.title() }
+  names = word.letters.map(name => if name.contains(" ") { "\"{name}\"" } else { Text(name) })
+  "{word.title()} ({names.join(" ")})"
 }
 
 // A number that isn't known is shown as a question mark.
