@@ -1,11 +1,7 @@
 # Notes
 
 ## Open questions
-- **Is a line with a stated addition or subtraction "exact"?** It is here, if its letters and that adjustment come to the year. The verdict is then "Exact, with a stated addition of 3". A screen as small as 32 by 12 may cut that to "Exact,…", after a total that shows the adjustment. The alternative is to ask for a larger window.
-- **May the search choose the adjustment?** Not here. A commission has at most one, which she states, and every search counts it. If nothing is exact, the nearest lines are shown as not exact, so that she can decide to state one.
-- **Where does her table come from?** A new commission starts with the customary ebced values, or with the table of an earlier commission, and she can change any of it. Each commission keeps its own copy, so a later change can't spoil an earlier proof.
-- **How large can a number be?** The spec doesn't say. A year, a letter's value and an adjustment have at most four digits, because the search's time and memory grow with the year.
-- **Does rule 7 cover a form that's still open, or a hand edit while the program runs?** Not here. Ctrl-C or closing the window drops the form, and the next save overwrites the hand edit, both without a message. The alternative is to ask first, where that's possible.
+There are none.
 
 ## Rules that must always hold
 1. A line is called exact only when its total, with any adjustment that I stated, is the year.
@@ -14,13 +10,17 @@
 4. If my alternatives can make the year, the search finds a way.
 5. An adjustment is shown wherever a total that includes it is shown.
 6. The proof sheet shows every letter of the line with its value, and they add up to its total.
-7. What I've entered isn't lost without my being told.
+7. What I've entered isn't lost without my being told. What I type in a form is entered when I finish the form.
 8. If the saved proof sheet isn't that of my commission as it stands, the screen tells me, and otherwise it doesn't.
 9. I can tell which spelling of a word each suggestion uses.
 10. A refused form changes nothing, and loses nothing that I typed.
 
 ## Other rules
 - Letter names are separated by spaces or commas. Capitals are lowered as in Turkish, so `ELİF` is elif and `TI` is tı. Invisible characters, which a paste may bring, are dropped. Accents count, and a near spelling is an unknown letter, never a guess.
+- Each commission keeps its own copy of the value table, so a later change can't spoil an earlier proof.
+- A year, a letter's value and an adjustment have at most four digits.
+- A commission has at most one adjustment, which she states. Every search counts it, and none invents one.
+- A line whose letters and stated adjustment come to the year is "Exact, with a stated addition of 3".
 - She may give a letter the value 0 herself. It's then shown as 0, where an unknown letter is shown as `?`.
 - A word with an unknown letter can be entered. The search leaves it out, and says how many such words the unlocked places have. If that leaves a place with no word, it names the place and doesn't search.
 - A line with no words isn't exact, whatever the adjustment.
@@ -39,7 +39,7 @@
 - A failed `p` leaves the warning. The exception, by rule 8, is a save that fails after the new sheet is already in the folder.
 - On a small screen, the warning gives way to the total, the verdict and the adjustment.
 - On the proof sheet, a pasted tab or line break is a space, and direction marks are left out. Any other control character is printed as U+FFFD.
-- A change is saved within a moment, and again at any exit. A form that's still open isn't. If saving fails, the screen says so and it's tried again. If it still fails at the exit, the commission is printed, and the exit code is 1.
-- One window at a time can have a commission open. A hand edit to commission.json while it's open is overwritten by the next save.
+- A change is saved within a moment, and again at any exit. If saving fails, the screen says so and it's tried again. If it still fails at the exit, the commission is printed, and the exit code is 1.
+- One window at a time can have a commission open.
 - A commission.json that's damaged, or has an unknown field, is refused and left as it is.
 - `--table-from` is refused for a commission that already exists.
