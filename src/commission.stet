@@ -1,11 +1,10 @@
 // A commission: the year, the wording and the values that it's counted by. It says what the line
 // comes to, and whether that's exact.
 import json { Json }
-import ./letters { Name, ValueTable, knows_all, worth }
+import ./adjustments { Adjustment, Number, effect, is_known }
+import ./letters { Name, Spelling, ValueTable, knows_all, worth }
 
 pub type Year = Int where 1 <= it <= 9999
-
-pub type Spelling = List<Name> where it.size > 0
 
 // `reading` is how the word is pronounced, and may be empty. Only the letters are counted.
 pub data Word { reading: Text = "", letters: Spelling }
@@ -26,11 +25,6 @@ pub data Place { words: List<Word>, chosen: Size = 0, is_locked: Bool = false }
 
 pub fn Place.word(self) -> read Word { @words[@chosen] }
 
-// A number that she states is added to the letters' total, or subtracted if it's negative.
-pub type Amount = Int where -9999 <= it <= 9999 and it != 0
-
-pub data Adjustment { amount: Amount, reason: Text = "" }
-
 pub data Commission {
   client: Text = "",
   year: Year? = none,
@@ -39,7 +33,36 @@ pub data Commission {
   adjustment: Adjustment? = none,
 }
 
-pub Commission is Json { is_saved = true }
+pub Commission is Json {
+  is_saved = true
+  version = 2
+
+  fn upgrade(take old: CommissionV1) -> Commission {
+    Commission {
+      client: old.client,
+      year: old.year,
+      values: old.values,
+      places: old.places,
+      adjustment: old.adjustment.map(stated => Adjustment {
+        amount: :number(stated.amount),
+        reason: stated.reason,
+      }),
+    }
+  }
+}
+
+// A commission as it was saved when it could have just one adjustment, which was a number.
+data CommissionV1 {
+  client: Text = "",
+  year: Year? = none,
+  values: ValueTable,
+  places: List<Place> = [],
+  adjustment: AdjustmentV1? = none,
+}
+
+data AdjustmentV1 { amount: Number, reason: Text = "" }
+
+pub CommissionV1 is Json
 
 // The first three say why the line can't be judged yet.
 pub type Verdict = no_words | unknown_letters | no_year | exact | short(by: Int) | over(by: Int)
@@ -52,13 +75,17 @@ pub spec fn line_worth(values: ValueTable, places: [Place]) -> Int {
   places.sum(place => worth(values, place.words[place.chosen].letters))
 }
 
-pub spec fn has_total(job: Commission) -> Bool {
+pub spec fn has_letter_total(job: Commission) -> Bool {
   job.places.size > 0 and is_countable(job.values, job.places)
+}
+
+pub spec fn has_total(job: Commission) -> Bool {
+  has_letter_total(job) and is_known(job.values, job.adjustment?.amount)
 }
 
 // How far the line and its adjustment are above this year.
 pub spec fn excess(job: Commission, year: Int) -> Int {
-  line_worth(job.values, job.places) + (job.adjustment?.amount else 0) - year
+  line_worth(job.values, job.places) + effect(job.values, job.adjustment?.amount) - year
 }
 
 pub spec fn is_exact(job: Commission) -> Bool {
@@ -83,18 +110,26 @@ pub fn Commission.running_totals(self) -> List<Int> {
 
 // Returns what the line's letters come to, without the adjustment.
 pub fn Commission.letter_total(self) -> Int? {
-  claim (result is not none) == has_total(self)
+  claim (result is not none) == has_letter_total(self)
   claim if result is some(total) { total == line_worth(@values, @places) }
 
   totals = @running_totals()
   if totals.size == @places.size { totals.last() } else { none }
 }
 
-pub fn Commission.adjusted_by(self) -> Int { @adjustment?.amount else 0 }
+// Returns what the line comes to with its adjustment.
+pub fn Commission.total(self) -> Int? {
+  claim (result is not none) == has_total(self)
+  claim if result is some(total) {
+    total == line_worth(@values, @places) + effect(@values, @adjustment?.amount)
+  }
+
+  (try @letter_total()) + (try adjustments.effect_of(@values, @adjustment?.amount))
+}
 
 pub fn Commission.verdict(self) -> Verdict {
   claim (result is :exact) == is_exact(self)
-  claim (result is :unknown_letters) == not is_countable(@values, @places)
+  claim (result is :unknown_letters) == (@places.size > 0 and not has_total(self))
   claim (result is :no_words) == @places.is_empty()
   claim (result is :no_year) == (has_total(self) and @year is none)
   claim if result is :short(gap) {
@@ -106,7 +141,7 @@ pub fn Commission.verdict(self) -> Verdict {
   }
 
   if @places.is_empty() { return :no_words }
-  total = (@letter_total() else return :unknown_letters) + @adjusted_by()
+  total = @total() else return :unknown_letters
   year = @year else return :no_year
   if total < year {
     :short(year - total)
@@ -117,17 +152,22 @@ pub fn Commission.verdict(self) -> Verdict {
   }
 }
 
-// Returns the letters of the line that the table lacks, each once.
+// Returns the letters of the line and its adjustment that the table lacks, each once.
 pub fn Commission.unknown_letters(self) -> List<Name> {
   claim every name: Name {
     result.has(name)
       == (not @values.has(name)
-        and any place in @places { place.words[place.chosen].letters.has(name) })
+        and ((@adjustment?.amount is some(:spelled(_, names)) and names.has(name))
+          or any place in @places { place.words[place.chosen].letters.has(name) }))
   }
 
   var unknown = Set<Name>()
   for place in @places {
     unknown.extend(place.word().letters.filter(name => not @values.has(name)))
+  }
+
+  if @adjustment?.amount is some(:spelled(_, names)) {
+    unknown.extend(names.filter(name => not @values.has(name)))
   }
 
   unknown.keys()

@@ -1,7 +1,8 @@
 // The small forms in which something is typed, and what each does to the commission.
 import unicode
-import ./commission { Adjustment, Amount, Commission, Place, Spelling, Word, Year }
-import ./letters { Name, Value, ValueTable }
+import ./adjustments { Adjustment, Amount, Number, effect }
+import ./commission { Commission, Place, Word, Year }
+import ./letters { Name, Spelling, Value, ValueTable }
 import ./wording { Spot, is_locked_word, locked_words }
 
 pub type Purpose =
@@ -50,8 +51,7 @@ pub fn Form.new(purpose: Purpose, job: Commission) -> Form {
     }
     :adjustment => {
       stated = job.adjustment else return Form { purpose }
-      sign = if stated.amount > 0 { "+" } else { "" }
-      Form { purpose, first: "{sign}{stated.amount}", second: stated.reason }
+      Form { purpose, first: as_typed(stated.amount), second: stated.reason }
     }
     // Only the name is offered. The value always has to be typed.
     :new_letter => Form { purpose, first: job.unknown_letters().first() else "" }
@@ -61,6 +61,13 @@ pub fn Form.new(purpose: Purpose, job: Commission) -> Form {
       second: "{job.values[name]}",
       original_names: [name],
     }
+  }
+}
+
+fn as_typed(amount: Amount) -> Text {
+  match amount {
+    :number(number) => "{amount.sign().symbol}{number.abs()}"
+    :spelled(sign, names) => "{sign.symbol}{names.join(" ")}"
   }
 }
 
@@ -95,8 +102,8 @@ fn parse_year(typed: Str) -> Year {
 fn Form.typed_adjustment(self) -> Adjustment? {
   typed = unicode.trim(@first)
   if typed.is_empty() or typed.to_int() == 0 { return none }
-  if typed.to_int() is some(number) and Amount.of(number) is some(amount) {
-    return Adjustment { amount, reason: unicode.trim(@second) }
+  if typed.to_int() is some(number) and Number.of(number) is some(amount) {
+    return Adjustment { amount: :number(amount), reason: unicode.trim(@second) }
   }
 
   fail Refusal {
@@ -198,7 +205,7 @@ pub fn Form.apply(self, edit job: Commission) {
     match number_in(@first) {
       none => succeeds == unicode.trim(@first).is_empty() and if succeeds { job.adjustment is none }
       some(amount) => succeeds == (-9999 <= amount <= 9999)
-        and if succeeds { (job.adjustment?.amount else 0) == amount }
+        and if succeeds { effect(job.values, job.adjustment?.amount) == amount }
     }
   }
 

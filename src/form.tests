@@ -1,4 +1,4 @@
-import ./samples { SimilarWord, SimilarWords, commission_of, conquest }
+import ./samples { SimilarWord, SimilarWords, commission_of, conquest, stating }
 
 // Returns the commission after a form with this in its first field.
 fn after(purpose: Purpose, first: Str, second: Str = "") -> Commission {
@@ -14,19 +14,14 @@ test "a year is a whole number in range" {
 }
 
 test "an amount is a whole number with or without a sign, and 0 is none" {
-  expect after(:adjustment, each("3", "+3")).adjusted_by() == 3
-  expect after(:adjustment, "-9999").adjusted_by() == -9999
+  expect after(:adjustment, each("3", "+3")).total() == 857 + 3
+  expect after(:adjustment, "-9999").total() == 857 - 9999
   expect after(:adjustment, each("", "0", "-0"), "a reason").adjustment is none
   expect after(:adjustment, each("1.5", "10000", "-10000", "+", "üç")) fails Refusal { .. }
 }
 
-test "a form that's submitted as it opened changes nothing" (amount: Amount) {
-  job = Commission {
-    ..conquest(),
-    client: "Ayşe",
-    adjustment: Adjustment { amount, reason: "üçler" },
-  }
-
+test "a form that's submitted as it opened changes nothing" (amount: Number) {
+  job = stating(Commission { ..conquest(), client: "Ayşe" }, :number(amount), "üçler")
   var same = copy job
   purposes: List<Purpose> = [:year_and_client, :adjustment, :word(Spot { place: 1, word: 0 })]
   for purpose in purposes { Form(purpose, job).apply(edit same) }

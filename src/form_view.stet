@@ -81,5 +81,5 @@ fn preview(job: Commission, open: Form) {
   word = open.typed_word() catch _ { return }
   value = letters.sum_of(job.values, word.letters)
   style = Style { color: if value is none { :red } else { :cyan } }
-  ui.text("{phrases.spelling(job.values, word)} = {phrases.number(value)}", style: style)
+  ui.text("{phrases.spelling(job.values, word.letters)} = {phrases.number(value)}", style: style)
 }

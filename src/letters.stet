@@ -4,6 +4,8 @@ import unicode
 // A letter's name, such as "elif".
 pub type Name = Text where not it.is_empty()
 
+pub type Spelling = List<Name> where it.size > 0
+
 // She may give a letter the value 0, as some do for hemze. That's different from having no value.
 pub type Value = Int where 0 <= it <= 9999
 

@@ -4,7 +4,7 @@ import system { FakeDisk, FakeEnv, FakeLog, FakeStdin, FakeStdout }
 import tasks
 import unix { FakeTerminal }
 import ./proof_sheet
-import ./samples { conquest }
+import ./samples { commission_of, conquest, stating }
 
 with Env = FakeEnv { vars: Map(), arguments: ["fetih"] },
   Fs, Disk, FileInfo, FileControl = FakeDisk.new(),
@@ -91,6 +91,24 @@ test "a damaged commission is left alone" {
   io.save("fetih/commission.json", damaged)
   expect main() == 1 and has_logged("can't read the commission")
   expect io.read_text("fetih/commission.json") == damaged
+}
+
+// A commission as the first version of the program saved it, with these fields at its end.
+fn load_older(last_fields: Str) -> Commission? {
+  start = `{"client": "Ayşe", "year": 5, "values": {"be": 2}, "places": [{"words": [{"letters": ["be"]}]}]`
+  io.make_folders("fetih")
+  io.save("fetih/commission.json", "{start}{last_fields}}")
+  storage.load("fetih")
+}
+
+test "an older commission opens with its adjustment, and is read as strictly as ever" {
+  run_as_written()
+  job = Commission { ..commission_of(5, ["be"]), client: "Ayşe", values: Map.of_pairs([("be", 2)]) }
+  expect load_older("") == job
+  expect load_older(`, "adjustment": {"amount": -3, "reason": "üç"}`)
+    == stating(job, :number(-3), "üç")
+  expect load_older(`, "adjustmnt": {"amount": 3}`) fails _
+  expect load_older(`, "adjustment": {"amount": 0}`) fails _
 }
 
 test "it says so if there's no terminal" {

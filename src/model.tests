@@ -18,32 +18,49 @@ pub fn letter_total(job: Commission) -> Int? {
   if job.places.is_empty() { none } else { sum(job, names_of(job)) }
 }
 
-pub fn total(job: Commission) -> Int? { (try letter_total(job)) + (job.adjustment?.amount else 0) }
+// The adjustment in use. A number has no names.
+pub data Stated { is_subtracted: Bool, size: Int?, names: List<Name> }
+
+pub fn stated(job: Commission) -> Stated? {
+  match try job.adjustment?.amount {
+    :number(number) => Stated { is_subtracted: number < 0, size: number.abs(), names: [] }
+    :spelled(sign, names) => Stated { is_subtracted: sign is :minus, size: sum(job, names), names }
+  }
+}
+
+pub fn total(job: Commission) -> Int? {
+  line = try letter_total(job)
+  used = stated(job) else return line
+  if used.is_subtracted { line - (try used.size) } else { line + (try used.size) }
+}
 
 pub fn is_exact(job: Commission) -> Bool { job.year is some(year) and total(job) == year }
 
 pub fn shown(number: Int?) -> Text { number.map(known => "{known}") else "?" }
 
 pub fn shown_total(job: Commission) -> Text {
-  amount = job.adjustment?.amount else return shown(total(job))
-  step = if amount < 0 { "- {-amount}" } else { "+ {amount}" }
+  used = stated(job) else return shown(total(job))
+  step = "{if used.is_subtracted { "-" } else { "+" }} {shown(used.size)}"
   "{shown(letter_total(job))} {step} = {shown(total(job))}"
 }
 
-fn named(amount: Int) -> Text {
-  "{if amount < 0 { "subtraction" } else { "addition" }} of {amount.abs()}"
+fn named(used: Stated) -> Text {
+  "{if used.is_subtracted { "subtraction" } else { "addition" }} of {shown(used.size)}"
 }
 
 pub fn shown_adjustment(job: Commission) -> Text {
-  job.adjustment.map(stated => "Stated {named(stated.amount)}") else "No addition or subtraction"
+  used = stated(job) else return "No addition or subtraction"
+  spelled = if used.names.is_empty() { "" } else { " ({used.names.join(" ")})" }
+  "Stated {named(used)}{spelled}"
 }
 
 pub fn shown_verdict(job: Commission) -> Text {
   if job.places.is_empty() { return "No words yet" }
-  unknown = Set.of(names_of(job)).keys().filter(name => not job.values.has(name))
+  names = names_of(job) + (stated(job)?.names else [])
+  unknown = Set.of(names).keys().filter(name => not job.values.has(name))
   reached = total(job) else return "No total, since the table has no value for {unknown.join(", ")}"
   gap = reached - (job.year else return "No year yet")
   side = if gap < 0 { "short" } else { "over" }
-  ending = job.adjustment.map(stated => ", with a stated {named(stated.amount)}") else ""
+  ending = stated(job).map(used => ", with a stated {named(used)}") else ""
   if gap == 0 { "Exact{ending}" } else { "Not exact: {gap.abs()} {side}{ending}" }
 }

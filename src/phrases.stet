@@ -1,7 +1,8 @@
 // How a commission is put into words. The screen and the proof sheet both use these, so that
 // neither can show a total or a verdict without its adjustment.
-import ./commission { Adjustment, Commission, Place, Word, excess, has_total, is_exact, line_worth }
-import ./letters { ValueTable }
+import ./adjustments { Adjustment, Amount, effect, is_known }
+import ./commission { Commission, Place, excess, has_letter_total, has_total, is_exact, line_worth }
+import ./letters { Name, ValueTable }
 
 pub fn line(job: Commission) -> Text { job.places.map(place => place.word().title()).join(" ") }
 
@@ -15,8 +16,12 @@ pub fn distinct_title(place: Place) -> Text {
   })
 
   if not has_namesake { return word.title() }
-  names = word.letters.map(name => if name.contains(" ") { "\"{name}\"" } else { Text(name) })
-  "{word.title()} ({names.join(" ")})"
+  "{word.title()} ({listed(word.letters)})"
+}
+
+// A name with a space is quoted, or it would look like two letters.
+fn listed(names: [Name]) -> Text {
+  names.map(name => if name.contains(" ") { "\"{name}\"" } else { Text(name) }).join(" ")
 }
 
 // A number that isn't known is shown as a question mark.
@@ -28,50 +33,60 @@ pub fn number(value: Int?) -> Text {
 }
 
 // For example, "be 2 + lam 30 + hemze ?".
-pub fn spelling(values: ValueTable, word: Word) -> Text {
-  word.letters.map(name => "{name} {number(letters.sum_of(values, [name]))}").join(" + ")
+pub fn spelling(values: ValueTable, names: [Name]) -> Text {
+  names.map(name => "{name} {number(letters.sum_of(values, [name]))}").join(" + ")
 }
 
 // For example, "addition of 3".
-fn kind_and_size(stated: Adjustment) -> Text {
-  claim result.starts_with(if stated.amount > 0 { "addition" } else { "subtraction" })
-  claim result.ends_with(" {stated.amount.abs()}")
+fn kind_and_size(values: ValueTable, amount: Amount) -> Text {
+  spec added = effect(values, amount)
+  claim if is_known(values, amount) {
+    (if added > 0 { result.starts_with("addition") })
+      and (if added < 0 { result.starts_with("subtraction") })
+      and result.ends_with(" {added.abs()}")
+  } else {
+    result.ends_with(" ?")
+  }
 
-  if stated.amount > 0 { "addition of {stated.amount}" } else { "subtraction of {-stated.amount}" }
+  "{amount.sign().noun} of {number(amount.magnitude(values))}"
 }
 
-// For example, "Stated addition of 3: üçler geldi".
-pub fn adjustment(stated: Adjustment?) -> Text {
-  claim if stated is some(given) { result.starts_with("Stated {kind_and_size(given)}") }
+// For example, "Stated addition of 3: üçler geldi" or "Stated addition of 6 (elif he): âh".
+pub fn adjustment(job: Commission) -> Text {
+  claim if job.adjustment is some(stated) {
+    result.starts_with("Stated {kind_and_size(job.values, stated.amount)}")
+  }
 
-  some(given) = stated else return "No addition or subtraction"
-  reason = if given.reason.is_empty() { "" } else { ": {given.reason}" }
-  "Stated {kind_and_size(given)}{reason}"
+  stated = job.adjustment else return "No addition or subtraction"
+  spelled = if stated.amount is :spelled(_, names) { " ({listed(names)})" } else { "" }
+  reason = if stated.reason.is_empty() { "" } else { ": {stated.reason}" }
+  "Stated {kind_and_size(job.values, stated.amount)}{spelled}{reason}"
 }
 
 // For example, "857", or with an adjustment "854 + 3 = 857".
 pub fn total(job: Commission) -> Text {
   spec sum = line_worth(job.values, job.places)
-  claim if not has_total(job) { result.starts_with("?") and result.ends_with("?") }
+  spec added = effect(job.values, job.adjustment?.amount)
+  claim if not has_letter_total(job) { result.starts_with("?") }
+  claim if not has_total(job) { result.ends_with("?") }
   claim if has_total(job) {
     match job.adjustment?.amount {
       none => result == "{sum}"
-      some(amount) if amount > 0 => result == "{sum} + {amount} = {sum + amount}"
-      some(amount) => result == "{sum} - {-amount} = {sum + amount}"
+      some(amount) if added > 0 or amount is :spelled(:plus, _) =>
+        result == "{sum} + {added} = {sum + added}"
+      some(_) => result == "{sum} - {-added} = {sum + added}"
     }
   }
 
-  letter_total = job.letter_total()
-  stated = job.adjustment else return number(letter_total)
-  sign = if stated.amount > 0 { "+" } else { "-" }
-  adjusted = letter_total.map(sum => sum + stated.amount)
-  "{number(letter_total)} {sign} {stated.amount.abs()} = {number(adjusted)}"
+  amount = job.adjustment?.amount else return number(job.total())
+  step = "{amount.sign().symbol} {number(amount.magnitude(job.values))}"
+  "{number(job.letter_total())} {step} = {number(job.total())}"
 }
 
 pub fn verdict(job: Commission) -> Text {
   claim result.starts_with("Exact") == is_exact(job)
   claim if has_total(job) and job.year is not none and job.adjustment is some(stated) {
-    result.ends_with(", with a stated {kind_and_size(stated)}")
+    result.ends_with(", with a stated {kind_and_size(job.values, stated.amount)}")
   }
 
   claim if has_total(job) and job.year is some(year) {
@@ -81,7 +96,7 @@ pub fn verdict(job: Commission) -> Text {
   }
 
   with_stated = if job.adjustment is some(stated) {
-    ", with a stated {kind_and_size(stated)}"
+    ", with a stated {kind_and_size(job.values, stated.amount)}"
   } else {
     ""
   }

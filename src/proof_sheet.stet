@@ -1,6 +1,6 @@
 // The sheet that shows the client what each letter contributes.
 import unicode
-import ./commission { Commission, Word, has_total, is_countable, is_exact, line_worth }
+import ./commission { Commission, Word, has_letter_total, is_countable, is_exact, line_worth }
 import ./letters { ValueTable, knows_all, worth }
 import ./phrases
 
@@ -40,15 +40,16 @@ fn conclusion(job: Commission) -> List<Row> {
   claim (any row in result { row is ["Result", said] and said.starts_with("Exact") })
     == is_exact(job)
   claim any row in result {
-    row is ["Letters", cell] and shows(cell, has_total(job), line_worth(job.values, job.places))
+    row is ["Letters", cell]
+      and shows(cell, has_letter_total(job), line_worth(job.values, job.places))
   }
 
-  claim result.has(["Adjustment", phrases.adjustment(job.adjustment)])
+  claim result.has(["Adjustment", phrases.adjustment(job)])
   claim result.has(["Total", phrases.total(job)])
 
   [
     ["Letters", phrases.number(job.letter_total())],
-    ["Adjustment", phrases.adjustment(job.adjustment)],
+    ["Adjustment", phrases.adjustment(job)],
     ["Total", phrases.total(job)],
     ["Year", phrases.number(job.year)],
     ["Result", phrases.verdict(job)],
@@ -59,7 +60,7 @@ fn conclusion(job: Commission) -> List<Row> {
 fn letter_rows(job: Commission) -> List<Row> {
   // A client who reads down the sheet finds the line's letters, and their values make its total.
   claim letter_column(result) == job.places.flat_map(place => place.words[place.chosen].letters)
-  claim if has_total(job) {
+  claim if has_letter_total(job) {
     value_column_sum(result) == line_worth(job.values, job.places)
   }
 

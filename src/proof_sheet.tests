@@ -1,12 +1,12 @@
-import ./commission { Adjustment, Amount, Place, Year }
+import ./adjustments { Adjustment, Number }
+import ./commission { Place, Year }
 import ./letters { Name, Value }
 import ./model
-import ./samples { commission_of, conquest }
+import ./samples { commission_of, conquest, stating }
 
 test "a whole sheet" {
-  stated = Adjustment { amount: 3, reason: "üçler geldi" }
-  job = Commission { ..conquest(), client: "Ayşe Hanım", year: 860, adjustment: stated }
-  expect render(job) == """
+  job = Commission { ..conquest(), client: "Ayşe Hanım", year: 860 }
+  expect render(stating(job, :number(3), "üçler geldi")) == """
     CHRONOGRAM PROOF SHEET
 
     Client  Ayşe Hanım
@@ -79,12 +79,13 @@ const pasted_pieces: List<(Text, Text)> = [
 
 // The sheet with this text wherever she may write freely.
 fn sheet_with(text: Str) -> Text {
-  render(Commission {
+  job = Commission {
     ..conquest(),
     client: text,
     places: [Place { words: [Word { reading: text, letters: ["be"] }] }],
-    adjustment: Adjustment { amount: 3, reason: text },
-  })
+  }
+
+  render(stating(job, :number(3), text))
 }
 
 test "free text prints as it looks, wherever it is on the sheet" (choices: List<u8>) {
@@ -98,8 +99,8 @@ test "free text prints as it looks, wherever it is on the sheet" (choices: List<
 type Values = List<Value> where 1 <= it.size <= 6
 type Words = List<Values> where 1 <= it.size <= 6
 
-test "a client who adds up the sheet gets its total" (words: Words, amount: Amount) {
-  var job = Commission { values: Map(), adjustment: Adjustment { amount } }
+test "a client who adds up the sheet gets its total" (words: Words, amount: Number) {
+  var job = stating(Commission { values: Map() }, :number(amount))
   for values in words {
     names = values.map(value => letters.Name("letter-{value}"))
     for at, name in names { job.values[name] = values[at] }
@@ -156,21 +157,21 @@ type DrawnPlace = List<DrawnWord> where 1 <= it.size <= 3
 type DrawnLine = List<(DrawnPlace, u8)> where it.size <= 4
 
 // The table has a value for every Letter but vav.
-fn drawn_commission(line: DrawnLine, values: [Value; 5], amount: Amount?) -> Commission {
+fn drawn_commission(line: DrawnLine, values: [Value; 5], amount: Number?) -> Commission {
   Commission {
     values: Map.of(Letter.all[..5], letter => (Name(letter.name), values[Int(letter)])),
     places: line.map(((words, choice)) => Place {
       words: words.map(word => samples.word(word.map(letter => letter.name).join(" "))),
       chosen: choice % words.size,
     }),
-    adjustment: amount.map(stated => Adjustment { amount: stated }),
+    adjustment: amount.map(stated => Adjustment { amount: :number(stated) }),
   }
 }
 
 test "every cell of the sheet agrees with a plain count" (
   line: DrawnLine,
   values: [Value; 5],
-  amount: Amount?,
+  amount: Number?,
   any_year: Year,
 ) {
   drawn = drawn_commission(line, values, amount)

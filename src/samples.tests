@@ -1,4 +1,5 @@
 // Commissions for the tests of other modules.
+import ./adjustments { Adjustment, Amount }
 import ./commission { Commission, Place, Word, Year }
 import ./letters
 
@@ -26,6 +27,15 @@ pub fn commission_of(year: Year?, places: [Str]) -> Commission {
 // The chronogram for the conquest of Istanbul.
 pub fn conquest() -> Commission {
   commission_of(857, ["beldetün: be lam dal te", "tayyibetün: tı ye be te"])
+}
+
+pub fn plus(names: Str) -> Amount { :spelled(:plus, letters.parse_names(names)) }
+
+pub fn minus(names: Str) -> Amount { :spelled(:minus, letters.parse_names(names)) }
+
+// The commission with this as its only adjustment, in use.
+pub fn stating(job: Commission, amount: Amount, reason: Str = "") -> Commission {
+  Commission { ..job, adjustment: Adjustment { amount, reason } }
 }
 
 // Readings as they may be typed or pasted, and what she sees of each.

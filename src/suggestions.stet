@@ -1,4 +1,5 @@
 // Finds lines that make the year from the calligrapher's own alternatives.
+import ./adjustments { is_known }
 import ./commission { Commission, Place, excess, has_total, is_countable, is_exact, line_worth }
 import ./letters { ValueTable, knows_all, worth }
 import ./search { Candidate, Picks, Slot, changes_of, fits, is_as_near, total_of }
@@ -11,7 +12,7 @@ pub const max_listed = 100
 pub data Suggestions { lines: List<Commission>, has_more: Bool, left_out: Size }
 
 // `uncountable` is a place where every word that may be used has an unknown letter.
-pub type Obstacle = no_words | no_year | uncountable(place: Size)
+pub type Obstacle = no_words | no_year | uncountable(place: Size) | uncountable_adjustment
 
 // The line differs from the commission only in which of its own words each unlocked place uses.
 pub spec fn is_approved(line: Commission, job: Commission) -> Bool {
@@ -35,6 +36,10 @@ pub fn suggest(job: Commission) -> Suggestions {
   claim if fails Obstacle.uncountable(at) {
     job.places.get(at) is some(place)
       and every id in 0..place.words.size { not may_use(job.values, place, id) }
+  }
+
+  claim if fails Obstacle.uncountable_adjustment {
+    not is_known(job.values, job.adjustment?.amount)
   }
 
   claim if succeeds {
@@ -88,7 +93,9 @@ pub fn suggest(job: Commission) -> Suggestions {
   if slots.find_where(slot => slot.is_empty()) is some(at) { fail Obstacle.uncountable(at) }
 
   prove fits(slots, slots.map(slot => slot.first() else pick_of(slot, 0)))
-  goal = year - job.adjusted_by()
+  added = adjustments.effect_of(job.values, job.adjustment?.amount)
+    else fail Obstacle.uncountable_adjustment
+  goal = year - added
   ways = match search.find(slots, goal, max_listed + 1) {
     :exact(found) | :nearest(found) => found
   }

@@ -1,5 +1,5 @@
-import ./commission { Adjustment }
-import ./samples { commission_of }
+import ./adjustments { Adjustment }
+import ./samples { commission_of, plus, stating }
 
 fn wordings(job: Commission) -> List<Text> {
   suggest(job).lines.map(line => line.places.map(place => place.word().title()).join(" "))
@@ -23,9 +23,9 @@ test "a locked word stays, even if that's why nothing is exact" {
 
 test "the stated adjustment is counted, and kept" {
   var job = commission_of(10, ["ye / ze / ye cim"])
-  job.adjustment = Adjustment { amount: 3 }
+  job.adjustment = Adjustment { amount: :number(3) }
   expect wordings(job) == ["ze"] and suggest(job).lines[0].adjustment == job.adjustment
-  job.adjustment = Adjustment { amount: -3 }
+  job.adjustment = Adjustment { amount: :number(-3) }
   expect wordings(job) == ["ye-cim"]
 }
 
@@ -43,6 +43,9 @@ test "it says what stops a search" {
   expect suggest(commission_of(none, ["cim"])) fails Obstacle.no_year
   expect suggest(commission_of(3, ["cim", "hemze"])) fails Obstacle.uncountable(1)
   expect suggest(commission_of(3, ["!hemze / cim"])) fails Obstacle.uncountable(0)
+  expect suggest(
+    stating(commission_of(3, ["cim"]), plus("hemze"))
+  ) fails Obstacle.uncountable_adjustment
 }
 
 test "it says whether there are more lines than it lists" {

@@ -1,9 +1,10 @@
 // A Session runs the view with no terminal.
 import unicode
-import ./commission { Adjustment, Amount, Place, Word }
+import ./adjustments { Adjustment, Number }
+import ./commission { Place, Word }
 import ./model
 import ./proof_sheet
-import ./samples { SimilarWord, SimilarWords, commission_of, conquest }
+import ./samples { SimilarWord, SimilarWords, commission_of, conquest, stating }
 
 const down = "\x1b[B"
 const escape = "\x1b"
@@ -373,14 +374,14 @@ fn Desk.check_screen(edit self) {
   }
 }
 
-type SmallAmount = Amount where -3 <= it <= 3
+type SmallAmount = Number where -3 <= it <= 3
 
 test "whatever is typed, the screen is honest, other words stay, and undo leads back" (
   choices: List<u8>,
   stated: SmallAmount?,
 ) {
   var job = commission_of(6, ["elif / cim / hemze", "!be / dal", "elif / cim"])
-  job.adjustment = stated.map(amount => Adjustment { amount })
+  job.adjustment = stated.map(amount => Adjustment { amount: :number(amount) })
   var desk = Desk(job), history = List<Commission>()
   for choice in choices.first_items(40) {
     for key in any_keys[choice % any_keys.size].split(' ') {
@@ -414,13 +415,13 @@ test "f says if there are more lines than it lists" {
 type Case = plain | plain_miss | added | added_miss | subtracted | unknown_letter
 
 fn Case.job(self) -> Commission {
-  adding = Commission { ..conquest(), adjustment: Adjustment { amount: 23 } }
+  adding = stating(conquest(), :number(23))
   match self {
     :plain => conquest()
     :plain_miss => Commission { ..conquest(), year: 856 }
     :added => Commission { ..adding, year: 880 }
     :added_miss => Commission { ..adding, year: 881 }
-    :subtracted => Commission { ..conquest(), year: 834, adjustment: Adjustment { amount: -23 } }
+    :subtracted => stating(Commission { ..conquest(), year: 834 }, :number(-23))
     :unknown_letter => commission_of(857, ["be lam dal te", "tı ye be te hemze"])
   }
 }
@@ -588,7 +589,7 @@ test "a refused year or amount is corrected in its own field" {
   desk.press("+3x\relif-be\r")
   expect desk.shows("The amount has to be")
   desk.press("{backspace}\r\r")
-  expect desk.app.job.adjustment == Adjustment { amount: 3, reason: "elif-be" }
+  expect desk.app.job.adjustment == Adjustment { amount: :number(3), reason: "elif-be" }
 }
 
 test "a refused letter has the cursor in Value, unless its name is wrong too" {

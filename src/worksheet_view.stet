@@ -67,7 +67,7 @@ fn word_cell(job: Commission, totals: [Int], spot: Spot, column: Size) {
       ui.label("{spot.place + 1}{if place.is_locked { " locked" } else { "" }}")
     }
     1 => ui.text("{if is_chosen { "●" } else { "○" }} {word.title()}", style: style)
-    2 => ui.text(phrases.spelling(job.values, word), style: style)
+    2 => ui.text(phrases.spelling(job.values, word.letters), style: style)
     3 => ui.label(phrases.number(value), style: style, align: :right)
     else => if is_chosen {
       ui.label(phrases.number(totals.get(spot.place)), style: strong, align: :right)

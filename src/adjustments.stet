@@ -1,0 +1,63 @@
+// The additions and subtractions that a verse may announce.
+import ./letters { Name, Spelling, ValueTable, knows_all, worth }
+
+pub table Sign | symbol: Str | noun: Str {
+  plus         | "+"         | "addition"
+  minus        | "-"         | "subtraction"
+}
+
+// A number that she states is added to the letters' total, or subtracted if it's negative.
+pub type Number = Int where -9999 <= it <= 9999 and it != 0
+
+// A spelled amount keeps no number, since it's worth what the table says at the time.
+pub type Amount = number(Number) | spelled(Sign, Spelling)
+
+pub data Adjustment { amount: Amount, reason: Text = "" }
+
+pub fn Amount.sign(self) -> Sign {
+  match self {
+    :number(number) => if number > 0 { :plus } else { :minus }
+    :spelled(sign, _) => sign
+  }
+}
+
+// The names of its letters. A number has none.
+pub fn Amount.names(self) -> List<Name> {
+  if self is :spelled(_, names) { names } else { [] }
+}
+
+// Returns what it's worth without its sign, or none if it has an unknown letter.
+pub fn Amount.magnitude(self, values: ValueTable) -> Int? {
+  claim (result is not none) == is_known(values, self)
+  claim if result is some(size) { size == effect(values, self).abs() }
+
+  match self {
+    :number(number) => number.abs()
+    :spelled(_, names) => letters.sum_of(values, names)
+  }
+}
+
+// Returns what the amount adds to a total, which is 0 if there's no amount, or none if it has an
+// unknown letter.
+pub fn effect_of(values: ValueTable, amount: Amount?) -> Int? {
+  claim (result is not none) == is_known(values, amount)
+  claim if result is some(added) { added == effect(values, amount) }
+
+  stated = amount else return 0
+  size = try stated.magnitude(values)
+  if stated.sign() is :plus { size } else { -size }
+}
+
+pub spec fn is_known(values: ValueTable, amount: Amount?) -> Bool {
+  if amount is some(:spelled(_, names)) { knows_all(values, names) } else { true }
+}
+
+// This means something only where `is_known` holds.
+pub spec fn effect(values: ValueTable, amount: Amount?) -> Int {
+  match amount {
+    none => 0
+    some(:number(number)) => number
+    some(:spelled(:plus, names)) => worth(values, names)
+    some(:spelled(:minus, names)) => -worth(values, names)
+  }
+}
