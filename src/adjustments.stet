@@ -1,9 +1,9 @@
 // The additions and subtractions that a verse may announce.
 import ./letters { Name, Spelling, ValueTable, knows_all, worth }
 
-pub table Sign | symbol: Str | noun: Str {
-  plus         | "+"         | "addition"
-  minus        | "-"         | "subtraction"
+pub table Sign | symbol: Str | noun: Str     | verb: Str {
+  plus         | "+"         | "addition"    | "added"
+  minus        | "-"         | "subtraction" | "subtracted"
 }
 
 // A number that she states is added to the letters' total, or subtracted if it's negative.

@@ -8,13 +8,15 @@ import ./phrases
 type Row = List<Text>
 
 const column_titles: Row = ["Word", "Letter", "Value", "Word total", "Running total"]
+const running_total_column = 4
 
 // A line that isn't exact gets a sheet too, which says so.
 pub fn render(job: Commission) -> Text {
+  rows = [column_titles] + letter_rows(job) + adjustment_rows(job)
   sections: List<Text> = [
     "CHRONOGRAM PROOF SHEET\n",
     aligned(heading(job), [:left, :left]),
-    aligned([column_titles] + letter_rows(job), [:left, :left, :right, :right, :right]),
+    aligned(rows, [:left, :left, :right, :right, :right]),
     aligned(conclusion(job), [:left, :left]),
   ]
   sections.join("\n")
@@ -132,6 +134,25 @@ fn word_rows(values: ValueTable, word: Word, carried: Int?) -> List<Row> {
     ])
   }
 
+  rows
+}
+
+// A spelled adjustment is set out like a word. It has no running total, so that column ends at the
+// line's own sum.
+fn adjustment_rows(job: Commission) -> List<Row> {
+  claim if job.adjustment?.amount is some(:spelled(sign, names)) {
+    result.size > 1
+      and result[0].is_empty()
+      and spells_out(result[1..], job.values, Word { letters: names })
+      and result[1][0] == if sign is :plus { "(added)" } else { "(subtracted)" }
+  } else {
+    result.is_empty()
+  }
+
+  some(:spelled(sign, names)) = job.adjustment?.amount else return []
+  var rows = word_rows(job.values, Word { reading: "({sign.verb})", letters: names }, none)
+  for edit row in rows { row[running_total_column] = "" }
+  rows.insert(0, [])
   rows
 }
 

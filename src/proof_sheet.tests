@@ -1,8 +1,8 @@
-import ./adjustments { Adjustment, Number }
+import ./adjustments { Amount, Number, Sign }
 import ./commission { Place, Year }
 import ./letters { Name, Value }
 import ./model
-import ./samples { commission_of, conquest, stating }
+import ./samples { commission_of, conquest, minus, plus, stating }
 
 test "a whole sheet" {
   job = Commission { ..conquest(), client: "Ayşe Hanım", year: 860 }
@@ -43,6 +43,29 @@ test "an unknown letter has no value, and nothing after it has a running total" 
   expect cells(job).has(["hemze", "?", "?"]) and cells(job).has(["cim", "3", "?", "?"])
   expect cells(job).has(["Total", "?"])
   expect not render(job).contains("Exact") and not render(job).contains("dal")
+}
+
+test "a spelled adjustment follows the words, letter by letter" {
+  job = stating(Commission { ..conquest(), year: 863 }, plus("elif he"), "âh")
+  expect render(job).ends_with("""
+                te        400         421            857
+
+    (added)     elif        1
+                he          5           6
+
+    Letters     857
+    Adjustment  Stated addition of 6 (elif he): âh
+    Total       857 + 6 = 863
+    Year        863
+    Result      Exact, with a stated addition of 6
+
+    """)
+}
+
+test "an adjustment's unknown letter has no value, and the sheet isn't exact" {
+  job = stating(Commission { ..conquest(), year: 851 }, minus("hemze vav"))
+  expect cells(job).has(["(subtracted)", "hemze", "?"]) and cells(job).has(["vav", "6", "?"])
+  expect cells(job).has(["Letters", "857"]) and not render(job).contains("Exact")
 }
 
 test "a name can't add a line to the sheet" {
@@ -142,6 +165,18 @@ fn expected_lines(job: Commission) -> List<Text> {
     }
   }
 
+  if model.stated(job) is some(used) {
+    for at, name in used.names {
+      var row: List<Text> = [name, model.shown(job.values.get(name))]
+      if at == 0 {
+        row.insert(0, if used.is_subtracted { "(subtracted)" } else { "(added)" })
+      }
+
+      if at + 1 == used.names.size { row.push(model.shown(used.size)) }
+      lines.push(row.join(" "))
+    }
+  }
+
   lines + [
     "Letters {model.shown(model.letter_total(job))}",
     "Adjustment {model.shown_adjustment(job)}",
@@ -155,29 +190,41 @@ type Letter = elif | be | cim | dal | he | vav
 type DrawnWord = List<Letter> where 1 <= it.size <= 4
 type DrawnPlace = List<DrawnWord> where 1 <= it.size <= 3
 type DrawnLine = List<(DrawnPlace, u8)> where it.size <= 4
+type DrawnAmount = number(Number) | spelled(Sign, DrawnWord)
+
+fn DrawnAmount.amount(self) -> Amount {
+  match self {
+    :number(number) => :number(number)
+    :spelled(sign, word) => :spelled(sign, word.map(letter => Name(letter.name)))
+  }
+}
 
 // The table has a value for every Letter but vav.
-fn drawn_commission(line: DrawnLine, values: [Value; 5], amount: Number?) -> Commission {
-  Commission {
+fn drawn_commission(line: DrawnLine, values: [Value; 5], amount: DrawnAmount?) -> Commission {
+  job = Commission {
     values: Map.of(Letter.all[..5], letter => (Name(letter.name), values[Int(letter)])),
     places: line.map(((words, choice)) => Place {
       words: words.map(word => samples.word(word.map(letter => letter.name).join(" "))),
       chosen: choice % words.size,
     }),
-    adjustment: amount.map(stated => Adjustment { amount: :number(stated) }),
   }
+
+  if amount is some(drawn) { stating(job, drawn.amount()) } else { job }
 }
 
 test "every cell of the sheet agrees with a plain count" (
   line: DrawnLine,
   values: [Value; 5],
-  amount: Number?,
+  amount: DrawnAmount?,
   any_year: Year,
 ) {
   drawn = drawn_commission(line, values, amount)
 
   // The year that the line would make if an unknown letter were counted as zero.
-  tempting = model.names_of(drawn).sum(name => drawn.values.get(name) else 0) + (amount else 0)
+  var lenient = copy drawn
+  lenient.values["vav"] = 0
+  lenient.places.push(Place { words: [samples.word("vav")] })  // so that an empty line has a total
+  tempting = model.total(lenient) else panic("every letter has a value")
   for year in [none, any_year, Year.of(tempting - 1), Year.of(tempting), Year.of(tempting + 1)] {
     job = Commission { ..drawn, year }
     expect cells(job).filter(row => not row.is_empty()).map(row => row.join(" "))
