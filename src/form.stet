@@ -1,6 +1,6 @@
 // The small forms in which something is typed, and what each does to the commission.
 import unicode
-import ./adjustments { Adjustment, Amount, Number, effect }
+import ./adjustments { Adjustment, Amount, Number, Sign }
 import ./commission { Commission, Place, Word, Year }
 import ./letters { Name, Spelling, Value, ValueTable }
 import ./wording { Spot, is_locked_word, locked_words }
@@ -21,6 +21,8 @@ pub data Form {
   second: Text = "",
   // The names of the word or the letter that's being edited, which `first` starts with.
   original_names: List<Name> = [],
+  // The same for an adjustment's amount.
+  original_amount: Amount? = none,
   // Why the form was last refused.
   refusal: Refusal? = none,
   times_refused: Size = 0,
@@ -51,7 +53,12 @@ pub fn Form.new(purpose: Purpose, job: Commission) -> Form {
     }
     :adjustment => {
       stated = job.adjustment else return Form { purpose }
-      Form { purpose, first: as_typed(stated.amount), second: stated.reason }
+      Form {
+        purpose,
+        first: as_typed(stated.amount),
+        second: stated.reason,
+        original_amount: stated.amount,
+      }
     }
     // Only the name is offered. The value always has to be typed.
     :new_letter => Form { purpose, first: job.unknown_letters().first() else "" }
@@ -98,18 +105,59 @@ fn parse_year(typed: Str) -> Year {
   fail Refusal { field: :first, message: "The year has to be a whole number from 1 to 9999." }
 }
 
+fn split_sign(field: Str) -> (Sign?, List<Name>) {
+  typed = letters.visible_form(field)
+  if typed.strip_prefix("+") is some(rest) { return (:plus, letters.parse_names(rest)) }
+  if typed.strip_prefix("-") is some(rest) { return (:minus, letters.parse_names(rest)) }
+  (none, letters.parse_names(typed))
+}
+
+fn starts_with_digit(names: [Name]) -> Bool {
+  names.first()?.char_list().first() is some(char) and unicode.is_digit(char)
+}
+
+const bad_number = Refusal {
+  field: :first,
+  message: "The amount has to be a whole number from -9999 to +9999.",
+}
+
 // An empty amount, or 0, means that there's no adjustment.
-fn Form.typed_adjustment(self) -> Adjustment? {
-  typed = unicode.trim(@first)
+fn parse_amount(field: Str) -> Amount? {
+  claim match number_in(field) {
+    some(0) => succeeds and result is none
+    some(number) => succeeds == (-9999 <= number <= 9999)
+      and if succeeds { result is some(:number(kept)) and kept == number }
+    none if unicode.trim(field).is_empty() => succeeds and result is none
+    none => succeeds == is_spelled(field)
+      and if succeeds {
+        result is some(:spelled(sign, names)) and split_sign(field) == (sign, names)
+      }
+  }
+
+  typed = unicode.trim(field)
   if typed.is_empty() or typed.to_int() == 0 { return none }
-  if typed.to_int() is some(number) and Number.of(number) is some(amount) {
-    return Adjustment { amount: :number(amount), reason: unicode.trim(@second) }
+  if typed.to_int() is some(number) { return :number(Number.of(number) else fail bad_number) }
+
+  (sign, names) = split_sign(field)
+  if starts_with_digit(names) { fail bad_number }
+  if sign is some(given) and Spelling.of(names) is some(spelling) {
+    return :spelled(given, spelling)
   }
 
   fail Refusal {
     field: :first,
-    message: "The amount has to be a whole number from -9999 to +9999.",
+    message: "The amount has to be a number, or + or - and then letters.",
   }
+}
+
+// As with a word's letters, the amount is only read if she has changed it.
+pub fn Form.typed_adjustment(self) -> Adjustment? {
+  reason = unicode.trim(@second)
+  if @original_amount is some(amount) and @first == as_typed(amount) {
+    return Adjustment { amount, reason }
+  }
+
+  Adjustment { amount: try parse_amount(@first), reason }
 }
 
 // The name can't be another letter's, since that one's value would be lost.
@@ -128,6 +176,11 @@ fn Form.typed_letter(self, values: ValueTable) -> (Name, Value) {
 }
 
 spec fn number_in(field: Str) -> Int? { unicode.trim(field).to_int() }
+
+// The field has a sign, and then names that don't start like a number.
+spec fn is_spelled(field: Str) -> Bool {
+  split_sign(field) is (some(_), names) and names.size > 0 and not starts_with_digit(names)
+}
 
 spec fn changes_only_its_part(purpose: Purpose, before: Commission, after: Commission) -> Bool {
   identical(after, match purpose {
@@ -202,11 +255,7 @@ pub fn Form.apply(self, edit job: Commission) {
   }
 
   claim if @purpose is :adjustment {
-    match number_in(@first) {
-      none => succeeds == unicode.trim(@first).is_empty() and if succeeds { job.adjustment is none }
-      some(amount) => succeeds == (-9999 <= amount <= 9999)
-        and if succeeds { effect(job.values, job.adjustment?.amount) == amount }
-    }
+    if @typed_adjustment() returns typed { succeeds and job.adjustment == typed } else { fails }
   }
 
   // A word that has letters is refused just if it's locked, or would be a new repeat.

@@ -1,4 +1,4 @@
-import ./samples { SimilarWord, SimilarWords, commission_of, conquest, stating }
+import ./samples { SimilarWord, SimilarWords, commission_of, conquest, minus, plus, stating }
 
 // Returns the commission after a form with this in its first field.
 fn after(purpose: Purpose, first: Str, second: Str = "") -> Commission {
@@ -20,8 +20,37 @@ test "an amount is a whole number with or without a sign, and 0 is none" {
   expect after(:adjustment, each("1.5", "10000", "-10000", "+", "üç")) fails Refusal { .. }
 }
 
-test "a form that's submitted as it opened changes nothing" (amount: Number) {
-  job = stating(Commission { ..conquest(), client: "Ayşe" }, :number(amount), "üçler")
+test "an amount may be a sign and letters, which are typed as for a word" {
+  typed = each("+elif he", "+ ELİF, HE", " \u{200e}+elif\u{a0}he\u{200f}")
+  expect after(:adjustment, typed, "âh") == stating(conquest(), plus("elif he"), "âh")
+  expect after(:adjustment, "-hemze 3") == stating(conquest(), minus("hemze 3"))
+}
+
+test "letters need a sign, and what starts like a number isn't taken for a letter" {
+  typed = each(
+    "elif he",
+    "-",
+    "+ ,",
+    "+3x",
+    "+3 elif",
+    "+ 3",
+    "+\u{200f}3",
+    "+٣",
+    "+10000",
+    "-99999999999999999999",
+  )
+  expect after(:adjustment, typed) fails Refusal { field: :first, .. }
+}
+
+test "a new reason keeps an adjustment's letters, whatever they're named" {
+  amount = Amount.spelled(:plus, [each("lam elif", "ELİF", "3", "0", " ")])
+  var job = stating(conquest(), amount)
+  Form { ..Form(:adjustment, job), second: "lâ" }.apply(edit job)
+  expect job == stating(conquest(), amount, "lâ")
+}
+
+test "a form that's submitted as it opened changes nothing" (amount: Amount) {
+  job = stating(Commission { ..conquest(), client: "Ayşe" }, amount, "üçler")
   var same = copy job
   purposes: List<Purpose> = [:year_and_client, :adjustment, :word(Spot { place: 1, word: 0 })]
   for purpose in purposes { Form(purpose, job).apply(edit same) }

@@ -18,7 +18,7 @@ fn captions(purpose: Purpose) -> Captions {
       title: "Stated addition or subtraction",
       first: "Amount",
       second: "Reason",
-      hint: "Such as +3 or -7, and how the verse announces it. Leave the amount empty for none.",
+      hint: "Such as +3, -7 or +elif he, and how the verse announces it. Leave the amount empty for none.",
     }
     :new_letter => letter_captions("New letter")
     :letter(name) => letter_captions("Edit {name}")
@@ -54,7 +54,7 @@ fn form_dialog(edit app: App) {
       ui.autofocus(if open.refusal?.field == :second { words.second } else { words.first })
     })
 
-    if open.purpose is :new_place(_) | :alternative(_) | :word(_) { preview(app.job, open) }
+    preview(app.job, open)
     ui.separator()
     if open.refusal is some(refusal) { ui.text(refusal.message, style: alarming) }
     ui.label("Enter next or done  Tab other field  Esc cancel", style: muted)
@@ -76,10 +76,19 @@ fn field(caption: Str, edit value: Text) -> Bool {
   is_entered
 }
 
-// Adds up a word while it's being typed.
+// Adds up a word or a spelled adjustment while it's being typed.
 fn preview(job: Commission, open: Form) {
-  word = open.typed_word() catch _ { return }
-  value = letters.sum_of(job.values, word.letters)
+  names = typed_letters(open) catch _ { return }
+  if names.is_empty() { return }
+  value = letters.sum_of(job.values, names)
   style = Style { color: if value is none { :red } else { :cyan } }
-  ui.text("{phrases.spelling(job.values, word.letters)} = {phrases.number(value)}", style: style)
+  ui.text("{phrases.spelling(job.values, names)} = {phrases.number(value)}", style: style)
+}
+
+fn typed_letters(open: Form) -> List<letters.Name> {
+  match open.purpose {
+    :new_place(_) | :alternative(_) | :word(_) => open.typed_word().letters
+    :adjustment => open.typed_adjustment()?.amount.names() else []
+    :year_and_client | :new_letter | :letter(_) => []
+  }
 }
