@@ -14,6 +14,11 @@ pub type Amount = number(Number) | spelled(Sign, Spelling)
 
 pub data Adjustment { amount: Amount, reason: Text = "" }
 
+// The adjustments have the same amount, and reasons that she couldn't tell apart.
+pub fn Adjustment.is_same_as(self, other: Adjustment) -> Bool {
+  @amount == other.amount and letters.visible_form(@reason) == letters.visible_form(other.reason)
+}
+
 pub fn Amount.sign(self) -> Sign {
   match self {
     :number(number) => if number > 0 { :plus } else { :minus }
@@ -59,5 +64,43 @@ pub spec fn effect(values: ValueTable, amount: Amount?) -> Int {
     some(:number(number)) => number
     some(:spelled(:plus, names)) => worth(values, names)
     some(:spelled(:minus, names)) => -worth(values, names)
+  }
+}
+
+// Her list. Row 0 is for no adjustment, and those that she has entered follow it.
+pub data Adjustments { entered: List<Adjustment> = [], row_in_use: Size = 0 }
+  where row_in_use <= entered.size
+
+pub fn Adjustments.row_count(self) -> Size { @entered.size + 1 }
+
+pub fn Adjustments.at_row(self, row: Size) -> read Adjustment? { @entered.get(row - 1) }
+
+pub fn Adjustments.in_use(self) -> read Adjustment? { @at_row(@row_in_use) }
+
+// Removing the row in use puts the first row in use.
+pub spec fn removes_row(before: Adjustments, after: Adjustments, row: Int) -> Bool {
+  1 <= row <= before.entered.size
+    and after.entered == before.entered.without(row - 1)
+    and if row == before.row_in_use {
+      after.row_in_use == 0
+    } else {
+      after.in_use() == before.in_use()
+    }
+}
+
+pub fn Adjustments.remove(edit self, row: Size) {
+  require 1 <= row <= @entered.size
+
+  claim removes_row(old self, self, row)
+
+  self = Adjustments {
+    entered: @entered[..row - 1] + @entered[row..],
+    row_in_use: if row == @row_in_use {
+      0
+    } else if row < @row_in_use {
+      @row_in_use - 1
+    } else {
+      @row_in_use
+    },
   }
 }

@@ -96,7 +96,7 @@ pub fn App.submit_form(edit self) {
     :new_place(at) => @select(Spot { place: at, word: 0 })
     :alternative(at) => @select(Spot { place: at, word: @job.places[at].words.size - 1 })
     :new_letter => @letter_row = @job.values.size - 1
-    :word(_) | :year_and_client | :adjustment | :letter(_) => {}
+    :word(_) | :year_and_client | :new_adjustment(_) | :adjustment(_) | :letter(_) => {}
   }
 }
 
@@ -120,6 +120,12 @@ pub fn App.remove_word(edit self, spot: Spot) {
 pub fn App.toggle_lock(edit self, at: Size) {
   edit place = @job.places[at]
   place.is_locked = not place.is_locked
+}
+
+// Edits the adjustment in use. With none, it adds one and uses it.
+pub fn App.state_adjustment(edit self) {
+  row = @job.adjustments.row_in_use
+  @open_form(if row == 0 { :new_adjustment(is_used: true) } else { :adjustment(row) })
 }
 
 pub fn App.remove_letter(edit self, name: Str) {

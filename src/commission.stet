@@ -1,7 +1,7 @@
 // A commission: the year, the wording and the values that it's counted by. It says what the line
 // comes to, and whether that's exact.
 import json { Json }
-import ./adjustments { Adjustment, Number, effect, is_known }
+import ./adjustments { Adjustment, Adjustments, Amount, Number, effect, is_known }
 import ./letters { Name, Spelling, ValueTable, knows_all, worth }
 
 pub type Year = Int where 1 <= it <= 9999
@@ -30,7 +30,7 @@ pub data Commission {
   year: Year? = none,
   values: ValueTable,
   places: List<Place> = [],
-  adjustment: Adjustment? = none,
+  adjustments: Adjustments = Adjustments {},
 }
 
 pub Commission is Json {
@@ -38,15 +38,17 @@ pub Commission is Json {
   version = 2
 
   fn upgrade(take old: CommissionV1) -> Commission {
+    entered: List<Adjustment> = match old.adjustment {
+      some(stated) => [Adjustment { amount: :number(stated.amount), reason: stated.reason }]
+      none => []
+    }
+
     Commission {
       client: old.client,
       year: old.year,
       values: old.values,
       places: old.places,
-      adjustment: old.adjustment.map(stated => Adjustment {
-        amount: :number(stated.amount),
-        reason: stated.reason,
-      }),
+      adjustments: Adjustments { entered, row_in_use: entered.size },
     }
   }
 }
@@ -64,6 +66,9 @@ data AdjustmentV1 { amount: Number, reason: Text = "" }
 
 pub CommissionV1 is Json
 
+// The amount of the adjustment in use.
+pub fn Commission.amount(self) -> read Amount? { @adjustments.in_use()?.amount }
+
 // The first three say why the line can't be judged yet.
 pub type Verdict = no_words | unknown_letters | no_year | exact | short(by: Int) | over(by: Int)
 
@@ -80,12 +85,12 @@ pub spec fn has_letter_total(job: Commission) -> Bool {
 }
 
 pub spec fn has_total(job: Commission) -> Bool {
-  has_letter_total(job) and is_known(job.values, job.adjustment?.amount)
+  has_letter_total(job) and is_known(job.values, job.amount())
 }
 
 // How far the line and its adjustment are above this year.
 pub spec fn excess(job: Commission, year: Int) -> Int {
-  line_worth(job.values, job.places) + effect(job.values, job.adjustment?.amount) - year
+  line_worth(job.values, job.places) + effect(job.values, job.amount()) - year
 }
 
 pub spec fn is_exact(job: Commission) -> Bool {
@@ -121,10 +126,10 @@ pub fn Commission.letter_total(self) -> Int? {
 pub fn Commission.total(self) -> Int? {
   claim (result is not none) == has_total(self)
   claim if result is some(total) {
-    total == line_worth(@values, @places) + effect(@values, @adjustment?.amount)
+    total == line_worth(@values, @places) + effect(@values, @amount())
   }
 
-  (try @letter_total()) + (try adjustments.effect_of(@values, @adjustment?.amount))
+  (try @letter_total()) + (try adjustments.effect_of(@values, @amount()))
 }
 
 pub fn Commission.verdict(self) -> Verdict {
@@ -157,7 +162,7 @@ pub fn Commission.unknown_letters(self) -> List<Name> {
   claim every name: Name {
     result.has(name)
       == (not @values.has(name)
-        and ((@adjustment?.amount is some(:spelled(_, names)) and names.has(name))
+        and ((@amount() is some(:spelled(_, names)) and names.has(name))
           or any place in @places { place.words[place.chosen].letters.has(name) }))
   }
 
@@ -166,7 +171,7 @@ pub fn Commission.unknown_letters(self) -> List<Name> {
     unknown.extend(place.word().letters.filter(name => not @values.has(name)))
   }
 
-  if @adjustment?.amount is some(:spelled(_, names)) {
+  if @amount() is some(:spelled(_, names)) {
     unknown.extend(names.filter(name => not @values.has(name)))
   }
 

@@ -1,6 +1,6 @@
 // The small forms in which something is typed, and what each does to the commission.
 import unicode
-import ./adjustments { Adjustment, Amount, Number, Sign }
+import ./adjustments { Adjustment, Adjustments, Amount, Number, Sign }
 import ./commission { Commission, Place, Word, Year }
 import ./letters { Name, Spelling, Value, ValueTable }
 import ./wording { Spot, is_locked_word, locked_words }
@@ -10,7 +10,8 @@ pub type Purpose =
   | alternative(place: Size)
   | word(Spot)
   | year_and_client
-  | adjustment
+  | new_adjustment(is_used: Bool)
+  | adjustment(row: Size)
   | new_letter
   | letter(Name)
 
@@ -36,7 +37,7 @@ pub data Refusal { field: Field, message: Text }
 // A form that changes something starts with what's there now.
 pub fn Form.new(purpose: Purpose, job: Commission) -> Form {
   match purpose {
-    :new_place(_) | :alternative(_) => Form { purpose }
+    :new_place(_) | :alternative(_) | :new_adjustment(_) => Form { purpose }
     :word(spot) => {
       word = job.places[spot.place].words[spot.word]
       Form {
@@ -51,8 +52,8 @@ pub fn Form.new(purpose: Purpose, job: Commission) -> Form {
       first: job.year.map(year => "{year}") else "",
       second: job.client,
     }
-    :adjustment => {
-      stated = job.adjustment else return Form { purpose }
+    :adjustment(row) => {
+      stated = job.adjustments.entered[row - 1]
       Form {
         purpose,
         first: as_typed(stated.amount),
@@ -160,6 +161,12 @@ pub fn Form.typed_adjustment(self) -> Adjustment? {
   Adjustment { amount: try parse_amount(@first), reason }
 }
 
+fn check_is_unlisted(list: Adjustments, typed: Adjustment) {
+  if list.entered.any(other => other.is_same_as(typed)) {
+    fail Refusal { field: :first, message: "You already have this adjustment." }
+  }
+}
+
 // The name can't be another letter's, since that one's value would be lost.
 fn Form.typed_letter(self, values: ValueTable) -> (Name, Value) {
   [name] = @typed_names()
@@ -186,7 +193,7 @@ spec fn changes_only_its_part(purpose: Purpose, before: Commission, after: Commi
   identical(after, match purpose {
     :new_place(_) | :alternative(_) | :word(_) => Commission { ..before, places: after.places }
     :year_and_client => Commission { ..before, year: after.year, client: after.client }
-    :adjustment => Commission { ..before, adjustment: after.adjustment }
+    :new_adjustment(_) | :adjustment(_) => Commission { ..before, adjustments: after.adjustments }
     :new_letter | :letter(_) => Commission { ..before, values: after.values }
   })
 }
@@ -200,7 +207,8 @@ spec fn puts_word(purpose: Purpose, word: Word, before: [Place], after: [Place])
     :word(spot) => before.get(spot.place) is some(place)
       and spot.word < place.words.size
       and sets_words(before, after, spot.place, place.words.with_item_at(spot.word, word))
-    :year_and_client | :adjustment | :new_letter | :letter(_) => after == before
+    :year_and_client | :new_adjustment(_) | :adjustment(_) | :new_letter | :letter(_) =>
+      after == before
   }
 }
 
@@ -213,6 +221,10 @@ spec fn sets_words(before: [Place], after: [Place], at: Int, words: [Word]) -> B
 
 spec fn has_word(place: Place, word: Word) -> Bool {
   any other in place.words { other.is_same_as(word) }
+}
+
+spec fn has_adjustment(list: Adjustments, typed: Adjustment) -> Bool {
+  any other in list.entered { other.is_same_as(typed) }
 }
 
 pub fn Form.apply(self, edit job: Commission) {
@@ -248,14 +260,40 @@ pub fn Form.apply(self, edit job: Commission) {
       or (@typed_names() == [name] and number_in(@second) == value)
   }
 
-  // The line is judged by the year and the amount that she typed, and by no others.
+  // The line is judged by the year that she typed, and by no other.
   claim if @purpose is :year_and_client {
     succeeds == (number_in(@first) is some(year) and 1 <= year <= 9999)
       and if succeeds { job.year is some(year) and number_in(@first) == year }
   }
 
-  claim if @purpose is :adjustment {
-    if @typed_adjustment() returns typed { succeeds and job.adjustment == typed } else { fails }
+  // The list gets just the adjustment that she typed, unless that would be a new repeat.
+  spec listed = old job.adjustments
+  claim if @purpose is :new_adjustment(_) | :adjustment(_) and succeeds {
+    @typed_adjustment() returns _
+  }
+
+  claim if @purpose is :new_adjustment(is_used) and @typed_adjustment() returns typed {
+    match typed {
+      none => succeeds and job.adjustments == listed
+      some(added) => fails == has_adjustment(listed, added)
+        and if succeeds {
+          job.adjustments.entered == listed.entered + [added]
+            and job.adjustments.row_in_use
+              == if is_used { listed.entered.size + 1 } else { listed.row_in_use }
+        }
+    }
+  }
+
+  claim if @purpose is :adjustment(row) and @typed_adjustment() returns typed {
+    match typed {
+      none => succeeds and adjustments.removes_row(listed, job.adjustments, row)
+      some(edited) => fails
+          == (has_adjustment(listed, edited) and not listed.entered[row - 1].is_same_as(edited))
+        and if succeeds {
+          job.adjustments.entered == listed.entered.with_item_at(row - 1, edited)
+            and job.adjustments.row_in_use == listed.row_in_use
+        }
+    }
   }
 
   // A word that has letters is refused just if it's locked, or would be a new repeat.
@@ -269,7 +307,7 @@ pub fn Form.apply(self, edit job: Commission) {
           == (is_locked_word(old job.places, spot)
             or (has_word(place, word) and not place.words[spot.word].is_same_as(word)))
       }
-      :year_and_client | :adjustment | :new_letter | :letter(_) => true
+      :year_and_client | :new_adjustment(_) | :adjustment(_) | :new_letter | :letter(_) => true
     }
   }
 
@@ -303,7 +341,17 @@ pub fn Form.apply(self, edit job: Commission) {
       job.year = parse_year(@first)
       job.client = unicode.trim(@second)
     }
-    :adjustment => job.adjustment = @typed_adjustment()
+    :new_adjustment(is_used) => if @typed_adjustment() is some(typed) {
+      check_is_unlisted(job.adjustments, typed)
+      job.adjustments.entered.push(typed)
+      if is_used { job.adjustments.row_in_use = job.adjustments.entered.size }
+    }
+    :adjustment(row) => {
+      edit list = job.adjustments
+      typed = @typed_adjustment() else return list.remove(row)
+      if not list.entered[row - 1].is_same_as(typed) { check_is_unlisted(list, typed) }
+      list.entered[row - 1] = typed
+    }
     :new_letter => {
       (name, value) = @typed_letter(job.values)
       job.values[name] = value

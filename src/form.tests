@@ -1,4 +1,6 @@
-import ./samples { SimilarWord, SimilarWords, commission_of, conquest, minus, plus, stating }
+import ./samples {
+  SimilarWord, SimilarWords, commission_of, conquest, minus, plus, stating, with_three_adjustments,
+}
 
 // Returns the commission after a form with this in its first field.
 fn after(purpose: Purpose, first: Str, second: Str = "") -> Commission {
@@ -7,6 +9,8 @@ fn after(purpose: Purpose, first: Str, second: Str = "") -> Commission {
   job
 }
 
+const stated = Purpose.new_adjustment(is_used: true)
+
 test "a year is a whole number in range" {
   expect after(:year_and_client, " 1 ").year == 1 and after(:year_and_client, "9999").year == 9999
   typed = each("", "0", "-857", "857.0", "857,5", "10000", "99999999999999999999", "abc")
@@ -14,16 +18,16 @@ test "a year is a whole number in range" {
 }
 
 test "an amount is a whole number with or without a sign, and 0 is none" {
-  expect after(:adjustment, each("3", "+3")).total() == 857 + 3
-  expect after(:adjustment, "-9999").total() == 857 - 9999
-  expect after(:adjustment, each("", "0", "-0"), "a reason").adjustment is none
-  expect after(:adjustment, each("1.5", "10000", "-10000", "+", "üç")) fails Refusal { .. }
+  expect after(stated, each("3", "+3")).total() == 857 + 3
+  expect after(stated, "-9999").total() == 857 - 9999
+  expect after(stated, each("", "0", "-0"), "a reason") == conquest()
+  expect after(stated, each("1.5", "10000", "-10000", "+", "üç")) fails Refusal { .. }
 }
 
 test "an amount may be a sign and letters, which are typed as for a word" {
   typed = each("+elif he", "+ ELİF, HE", " \u{200e}+elif\u{a0}he\u{200f}")
-  expect after(:adjustment, typed, "âh") == stating(conquest(), plus("elif he"), "âh")
-  expect after(:adjustment, "-hemze 3") == stating(conquest(), minus("hemze 3"))
+  expect after(stated, typed, "âh") == stating(conquest(), plus("elif he"), "âh")
+  expect after(stated, "-hemze 3") == stating(conquest(), minus("hemze 3"))
 }
 
 test "letters need a sign, and what starts like a number isn't taken for a letter" {
@@ -39,20 +43,20 @@ test "letters need a sign, and what starts like a number isn't taken for a lette
     "+10000",
     "-99999999999999999999",
   )
-  expect after(:adjustment, typed) fails Refusal { field: :first, .. }
+  expect after(stated, typed) fails Refusal { field: :first, .. }
 }
 
 test "a new reason keeps an adjustment's letters, whatever they're named" {
   amount = Amount.spelled(:plus, [each("lam elif", "ELİF", "3", "0", " ")])
   var job = stating(conquest(), amount)
-  Form { ..Form(:adjustment, job), second: "lâ" }.apply(edit job)
+  Form { ..Form(:adjustment(1), job), second: "lâ" }.apply(edit job)
   expect job == stating(conquest(), amount, "lâ")
 }
 
 test "a form that's submitted as it opened changes nothing" (amount: Amount) {
   job = stating(Commission { ..conquest(), client: "Ayşe" }, amount, "üçler")
   var same = copy job
-  purposes: List<Purpose> = [:year_and_client, :adjustment, :word(Spot { place: 1, word: 0 })]
+  purposes: List<Purpose> = [:year_and_client, :adjustment(1), :word(Spot { place: 1, word: 0 })]
   for purpose in purposes { Form(purpose, job).apply(edit same) }
   expect same == job
 }
@@ -157,4 +161,36 @@ test "a word is refused just when it would be a new repeat in its own place" (
 test "any word that's saved twice can be left as it was" (word: Word) {
   var job = Commission { ..conquest(), places: [Place { words: [word, word] }] }
   expect Form(:word(Spot { place: 0, word: each(0, 1) }), job).apply(edit job) succeeds
+}
+
+// Returns the list of three after a form, with this row in use before it.
+fn list_after(row_in_use: Size, purpose: Purpose, first: Str, second: Str = "") -> Adjustments {
+  var job = with_three_adjustments(863)
+  job.adjustments.row_in_use = row_in_use
+  Form { ..Form(purpose, job), first, second }.apply(edit job)
+  job.adjustments
+}
+
+test "an adjustment is refused if another has its amount and its reason" {
+  purpose = each(stated, :new_adjustment(is_used: false), :adjustment(3))
+  (amount, reason) =
+    each(("+ ELİF, HE", "âh"), ("+elif he", "a\u{302}h\u{200f}"), ("-03", "üçler  gitti"))
+  expect list_after(0, purpose, amount, reason) fails Refusal {
+    field: :first,
+    message: "You already have this adjustment.",
+  }
+}
+
+test "the same worth isn't a repeat, and nor are the same letters with another sign or reason" {
+  (amount, reason) =
+    each(("+vav", "âh"), ("+6", "âh"), ("-elif he", "âh"), ("+he elif", "âh"), ("+elif he", "Âh"))
+  list = list_after(2, :new_adjustment(is_used: false), amount, reason)
+  expect list.entered.size == 4 and list.row_in_use == 2
+}
+
+test "an emptied amount removes its row, and no other goes out of use" {
+  (in_use, reason) = each((0, ""), (1, "âh"), (2, ""), (3, "dîv çıktı"))
+  list = list_after(in_use, :adjustment(2), each("", "0"))
+  expect list.entered.map(kept => kept.reason) == ["âh", "dîv çıktı"]
+  expect (list.in_use()?.reason else "") == reason
 }

@@ -14,7 +14,7 @@ fn captions(purpose: Purpose) -> Captions {
       second: "Client",
       hint: "The year that the line has to come to. The client's name is optional.",
     }
-    :adjustment => Captions {
+    :new_adjustment(_) | :adjustment(_) => Captions {
       title: "Stated addition or subtraction",
       first: "Amount",
       second: "Reason",
@@ -88,7 +88,7 @@ fn preview(job: Commission, open: Form) {
 fn typed_letters(open: Form) -> List<letters.Name> {
   match open.purpose {
     :new_place(_) | :alternative(_) | :word(_) => open.typed_word().letters
-    :adjustment => open.typed_adjustment()?.amount.names() else []
+    :new_adjustment(_) | :adjustment(_) => open.typed_adjustment()?.amount.names() else []
     :year_and_client | :new_letter | :letter(_) => []
   }
 }

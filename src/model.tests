@@ -22,7 +22,8 @@ pub fn letter_total(job: Commission) -> Int? {
 pub data Stated { is_subtracted: Bool, size: Int?, names: List<Name> }
 
 pub fn stated(job: Commission) -> Stated? {
-  match try job.adjustment?.amount {
+  if job.adjustments.row_in_use == 0 { return none }
+  match job.adjustments.entered[job.adjustments.row_in_use - 1].amount {
     :number(number) => Stated { is_subtracted: number < 0, size: number.abs(), names: [] }
     :spelled(sign, names) => Stated { is_subtracted: sign is :minus, size: sum(job, names), names }
   }

@@ -53,11 +53,11 @@ fn kind_and_size(values: ValueTable, amount: Amount) -> Text {
 
 // For example, "Stated addition of 3: üçler geldi" or "Stated addition of 6 (elif he): âh".
 pub fn adjustment(job: Commission) -> Text {
-  claim if job.adjustment is some(stated) {
+  claim if job.adjustments.in_use() is some(stated) {
     result.starts_with("Stated {kind_and_size(job.values, stated.amount)}")
   }
 
-  stated = job.adjustment else return "No addition or subtraction"
+  stated = job.adjustments.in_use() else return "No addition or subtraction"
   spelled = if stated.amount is :spelled(_, names) { " ({listed(names)})" } else { "" }
   reason = if stated.reason.is_empty() { "" } else { ": {stated.reason}" }
   "Stated {kind_and_size(job.values, stated.amount)}{spelled}{reason}"
@@ -66,11 +66,11 @@ pub fn adjustment(job: Commission) -> Text {
 // For example, "857", or with an adjustment "854 + 3 = 857".
 pub fn total(job: Commission) -> Text {
   spec sum = line_worth(job.values, job.places)
-  spec added = effect(job.values, job.adjustment?.amount)
+  spec added = effect(job.values, job.amount())
   claim if not has_letter_total(job) { result.starts_with("?") }
   claim if not has_total(job) { result.ends_with("?") }
   claim if has_total(job) {
-    match job.adjustment?.amount {
+    match job.amount() {
       none => result == "{sum}"
       some(amount) if added > 0 or amount is :spelled(:plus, _) =>
         result == "{sum} + {added} = {sum + added}"
@@ -78,14 +78,14 @@ pub fn total(job: Commission) -> Text {
     }
   }
 
-  amount = job.adjustment?.amount else return number(job.total())
+  amount = job.amount() else return number(job.total())
   step = "{amount.sign().symbol} {number(amount.magnitude(job.values))}"
   "{number(job.letter_total())} {step} = {number(job.total())}"
 }
 
 pub fn verdict(job: Commission) -> Text {
   claim result.starts_with("Exact") == is_exact(job)
-  claim if has_total(job) and job.year is not none and job.adjustment is some(stated) {
+  claim if has_total(job) and job.year is not none and job.adjustments.in_use() is some(stated) {
     result.ends_with(", with a stated {kind_and_size(job.values, stated.amount)}")
   }
 
@@ -95,7 +95,7 @@ pub fn verdict(job: Commission) -> Text {
       and if gap > 0 { result.starts_with("Not exact: {gap} over") }
   }
 
-  with_stated = if job.adjustment is some(stated) {
+  with_stated = if job.adjustments.in_use() is some(stated) {
     ", with a stated {kind_and_size(job.values, stated.amount)}"
   } else {
     ""

@@ -140,7 +140,7 @@ fn word_rows(values: ValueTable, word: Word, carried: Int?) -> List<Row> {
 // A spelled adjustment is set out like a word. It has no running total, so that column ends at the
 // line's own sum.
 fn adjustment_rows(job: Commission) -> List<Row> {
-  claim if job.adjustment?.amount is some(:spelled(sign, names)) {
+  claim if job.amount() is some(:spelled(sign, names)) {
     result.size > 1
       and result[0].is_empty()
       and spells_out(result[1..], job.values, Word { letters: names })
@@ -149,7 +149,7 @@ fn adjustment_rows(job: Commission) -> List<Row> {
     result.is_empty()
   }
 
-  some(:spelled(sign, names)) = job.adjustment?.amount else return []
+  some(:spelled(sign, names)) = job.amount() else return []
   var rows = word_rows(job.values, Word { reading: "({sign.verb})", letters: names }, none)
   for edit row in rows { row[running_total_column] = "" }
   rows.insert(0, [])

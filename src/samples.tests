@@ -1,5 +1,5 @@
 // Commissions for the tests of other modules.
-import ./adjustments { Adjustment, Amount }
+import ./adjustments { Adjustment, Adjustments, Amount }
 import ./commission { Commission, Place, Word, Year }
 import ./letters
 
@@ -35,7 +35,24 @@ pub fn minus(names: Str) -> Amount { :spelled(:minus, letters.parse_names(names)
 
 // The commission with this as its only adjustment, in use.
 pub fn stating(job: Commission, amount: Amount, reason: Str = "") -> Commission {
-  Commission { ..job, adjustment: Adjustment { amount, reason } }
+  Commission {
+    ..job,
+    adjustments: Adjustments { entered: [Adjustment { amount, reason }], row_in_use: 1 },
+  }
+}
+
+// The words make 926, or 857 with beldetün. She has listed +6, -3 and -20, and uses none of them.
+pub fn with_three_adjustments(year: Year) -> Commission {
+  job = commission_of(year, [
+    "şehr: şın he re / beldetün: be lam dal te",
+    "tayyibetün: tı ye be te",
+  ])
+  entered: List<Adjustment> = [
+    Adjustment { amount: plus("elif he"), reason: "âh" },
+    Adjustment { amount: :number(-3), reason: "üçler gitti" },
+    Adjustment { amount: minus("dal ye vav"), reason: "dîv çıktı" },
+  ]
+  Commission { ..job, adjustments: Adjustments { entered } }
 }
 
 // Readings as they may be typed or pasted, and what she sees of each.

@@ -38,9 +38,7 @@ pub fn suggest(job: Commission) -> Suggestions {
       and every id in 0..place.words.size { not may_use(job.values, place, id) }
   }
 
-  claim if fails Obstacle.uncountable_adjustment {
-    not is_known(job.values, job.adjustment?.amount)
-  }
+  claim if fails Obstacle.uncountable_adjustment { not is_known(job.values, job.amount()) }
 
   claim if succeeds {
     result.lines.size > 0 and every line in result.lines {
@@ -93,8 +91,7 @@ pub fn suggest(job: Commission) -> Suggestions {
   if slots.find_where(slot => slot.is_empty()) is some(at) { fail Obstacle.uncountable(at) }
 
   prove fits(slots, slots.map(slot => slot.first() else pick_of(slot, 0)))
-  added = adjustments.effect_of(job.values, job.adjustment?.amount)
-    else fail Obstacle.uncountable_adjustment
+  added = adjustments.effect_of(job.values, job.amount()) else fail Obstacle.uncountable_adjustment
   goal = year - added
   ways = match search.find(slots, goal, max_listed + 1) {
     :exact(found) | :nearest(found) => found

@@ -1,4 +1,3 @@
-import ./adjustments { Adjustment }
 import ./samples { commission_of, plus, stating }
 
 fn wordings(job: Commission) -> List<Text> {
@@ -23,9 +22,9 @@ test "a locked word stays, even if that's why nothing is exact" {
 
 test "the stated adjustment is counted, and kept" {
   var job = commission_of(10, ["ye / ze / ye cim"])
-  job.adjustment = Adjustment { amount: :number(3) }
-  expect wordings(job) == ["ze"] and suggest(job).lines[0].adjustment == job.adjustment
-  job.adjustment = Adjustment { amount: :number(-3) }
+  job = stating(job, :number(3))
+  expect wordings(job) == ["ze"] and suggest(job).lines[0].adjustments == job.adjustments
+  job = stating(job, :number(-3))
   expect wordings(job) == ["ye-cim"]
 }
 

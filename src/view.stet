@@ -69,7 +69,7 @@ fn standing(job: Commission, height: ui.Length = :auto) {
       ui.text(phrases.line(job), style: Style { italic: true })
     })
 
-    ui.label(phrases.adjustment(job), style: if job.adjustment is none { muted } else { Style {} })
+    ui.label(phrases.adjustment(job), style: if job.amount() is none { muted } else { Style {} })
     total_and_verdict(job)
   })
 }

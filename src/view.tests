@@ -303,7 +303,8 @@ fn form_for_word_key(job: Commission, spot: Spot, key: Str) -> Purpose? {
     "a" => :alternative(spot.place)
     "e" if not place.is_locked or place.chosen != spot.word => :word(spot)
     "y" => :year_and_client
-    "+" => :adjustment
+    "+" if job.adjustments.row_in_use == 0 => :new_adjustment(is_used: true)
+    "+" => :adjustment(job.adjustments.row_in_use)
     else => none
   }
 }
@@ -317,7 +318,7 @@ fn without_edit(after: Commission, purpose: Purpose, before: Commission) -> Comm
     :word(spot) =>
       job.places[spot.place].words[spot.word] = before.places[spot.place].words[spot.word]
     :year_and_client => (job.year, job.client) = (before.year, before.client)
-    :adjustment => job.adjustment = before.adjustment
+    :new_adjustment(_) | :adjustment(_) => job.adjustments = before.adjustments
     :new_letter | :letter(_) => job.values = before.values
   }
 
@@ -379,7 +380,7 @@ fn Desk.check_screen(edit self) {
   if @app.form is none {
     expect squeezed(@render().text()).contains("{expected_total(job)} ─")
     expect @shows(model.shown_adjustment(job))
-    expect @shows("Stated") == (job.adjustment is not none)
+    expect @shows("Stated") == (model.stated(job) is not none)
   }
 }
 
@@ -390,7 +391,7 @@ test "whatever is typed, the screen is honest, other words stay, and undo leads 
   stated: SmallAmount?,
 ) {
   var job = commission_of(6, ["elif / cim / hemze", "!be / dal", "elif / cim"])
-  job.adjustment = stated.map(amount => Adjustment { amount: :number(amount) })
+  if stated is some(amount) { job = stating(job, :number(amount)) }
   var desk = Desk(job), history = List<Commission>()
   for choice in choices.first_items(40) {
     for key in any_keys[choice % any_keys.size].split(' ') {
@@ -451,7 +452,7 @@ fn check_honesty(job: Commission, shown: Str) {
   }
 
   expect shown.count("exact") <= shown.count("Not")
-  if job.adjustment is not none
+  if model.stated(job) is not none
       and (shown.contains("Exact") or shown.contains(model.shown(model.total(job)))) {
     expect shown.contains("23")
   }
@@ -598,7 +599,7 @@ test "a refused year or amount is corrected in its own field" {
   desk.press("+3x\relif-be\r")
   expect desk.shows("The amount has to be")
   desk.press("{backspace}\r\r")
-  expect desk.app.job.adjustment == Adjustment { amount: :number(3), reason: "elif-be" }
+  expect desk.app.job.adjustments.in_use() == Adjustment { amount: :number(3), reason: "elif-be" }
 }
 
 test "a refused letter has the cursor in Value, unless its name is wrong too" {

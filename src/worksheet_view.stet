@@ -34,7 +34,7 @@ fn worksheet(edit app: App) {
   if selected is some(spot) { word_keys(edit app, spot) }
   if is_typed('f', "find") { app.find_suggestions() }
   if is_typed('y', "year, client") { app.open_form(:year_and_client) }
-  if is_typed('+', "adjustment") { app.open_form(:adjustment) }
+  if is_typed('+', "adjustment") { app.state_adjustment() }
   if is_typed('p', "proof sheet") { app.wants_sheet = true }
   if is_typed('v', "values") { app.page = :values }
 }
