@@ -77,6 +77,17 @@ pub fn Adjustments.at_row(self, row: Size) -> read Adjustment? { @entered.get(ro
 
 pub fn Adjustments.in_use(self) -> read Adjustment? { @at_row(@row_in_use) }
 
+// Why a row can't be changed.
+pub table Protected | message: Str {
+  first_row         | "The first row can't be edited or removed."
+}
+
+pub fn Adjustments.check_editable(self, row: Size) {
+  claim fails == (row == 0)
+
+  if row == 0 { fail Protected.first_row }
+}
+
 // Removing the row in use puts the first row in use.
 pub spec fn removes_row(before: Adjustments, after: Adjustments, row: Int) -> Bool {
   1 <= row <= before.entered.size
@@ -89,10 +100,12 @@ pub spec fn removes_row(before: Adjustments, after: Adjustments, row: Int) -> Bo
 }
 
 pub fn Adjustments.remove(edit self, row: Size) {
-  require 1 <= row <= @entered.size
+  require row <= @entered.size
 
-  claim removes_row(old self, self, row)
+  claim fails == (row == 0)
+  claim if fails { self == old self } else { removes_row(old self, self, row) }
 
+  @check_editable(row)
   self = Adjustments {
     entered: @entered[..row - 1] + @entered[row..],
     row_in_use: if row == @row_in_use {

@@ -6,7 +6,7 @@ import ./suggestions { Suggestions }
 import ./wording { Locked, Spot, locked_words }
 
 // Nothing edits the commission while suggestions are shown, so they can't go stale.
-pub type Page = worksheet | values | suggestions(Frozen<Suggestions>)
+pub type Page = worksheet | values | adjustments | suggestions(Frozen<Suggestions>)
 
 pub data App {
   job: Commission,
@@ -14,6 +14,7 @@ pub data App {
   // The selected row of each page.
   word_row: Size = 0,
   letter_row: Size = 0,
+  adjustment_row: Size = 0,
   suggestion_row: Size = 0,
   form: Form? = none,
   // What came of the last key, if that isn't plain to see.
@@ -85,6 +86,7 @@ pub fn App.submit_form(edit self) {
   }
 
   var submitted = @form.take() else return
+  next_row = @job.adjustments.row_count()
   submitted.apply(edit @job) catch refusal {
     submitted.refusal = refusal
     submitted.times_refused += 1
@@ -96,7 +98,9 @@ pub fn App.submit_form(edit self) {
     :new_place(at) => @select(Spot { place: at, word: 0 })
     :alternative(at) => @select(Spot { place: at, word: @job.places[at].words.size - 1 })
     :new_letter => @letter_row = @job.values.size - 1
-    :word(_) | :year_and_client | :new_adjustment(_) | :adjustment(_) | :letter(_) => {}
+    // An empty amount adds no row.
+    :new_adjustment(_) => if next_row < @job.adjustments.row_count() { @adjustment_row = next_row }
+    :word(_) | :year_and_client | :adjustment(_) | :letter(_) => {}
   }
 }
 
@@ -126,6 +130,21 @@ pub fn App.toggle_lock(edit self, at: Size) {
 pub fn App.state_adjustment(edit self) {
   row = @job.adjustments.row_in_use
   @open_form(if row == 0 { :new_adjustment(is_used: true) } else { :adjustment(row) })
+}
+
+pub fn App.edit_adjustment(edit self, row: Size) {
+  @job.adjustments.check_editable(row) catch reason {
+    @notice = reason.message
+    return
+  }
+
+  @open_form(:adjustment(row))
+}
+
+pub fn App.use_adjustment(edit self, row: Size) { @job.adjustments.row_in_use = row }
+
+pub fn App.remove_adjustment(edit self, row: Size) {
+  @job.adjustments.remove(row) catch reason { @notice = reason.message }
 }
 
 pub fn App.remove_letter(edit self, name: Str) {

@@ -1,6 +1,6 @@
 // The small forms in which something is typed, and what each does to the commission.
 import unicode
-import ./adjustments { Adjustment, Adjustments, Amount, Number, Sign }
+import ./adjustments { Adjustment, Adjustments, Amount, Number, Protected, Sign }
 import ./commission { Commission, Place, Word, Year }
 import ./letters { Name, Spelling, Value, ValueTable }
 import ./wording { Spot, is_locked_word, locked_words }
@@ -167,6 +167,13 @@ fn check_is_unlisted(list: Adjustments, typed: Adjustment) {
   }
 }
 
+fn Form.edit_adjustment(self, edit list: Adjustments, row: Size) {
+  list.check_editable(row)
+  typed = @typed_adjustment() else return list.remove(row)
+  if not list.entered[row - 1].is_same_as(typed) { check_is_unlisted(list, typed) }
+  list.entered[row - 1] = typed
+}
+
 // The name can't be another letter's, since that one's value would be lost.
 fn Form.typed_letter(self, values: ValueTable) -> (Name, Value) {
   [name] = @typed_names()
@@ -284,7 +291,7 @@ pub fn Form.apply(self, edit job: Commission) {
     }
   }
 
-  claim if @purpose is :adjustment(row) and @typed_adjustment() returns typed {
+  claim if @purpose is :adjustment(row) and row > 0 and @typed_adjustment() returns typed {
     match typed {
       none => succeeds and adjustments.removes_row(listed, job.adjustments, row)
       some(edited) => fails
@@ -346,11 +353,8 @@ pub fn Form.apply(self, edit job: Commission) {
       job.adjustments.entered.push(typed)
       if is_used { job.adjustments.row_in_use = job.adjustments.entered.size }
     }
-    :adjustment(row) => {
-      edit list = job.adjustments
-      typed = @typed_adjustment() else return list.remove(row)
-      if not list.entered[row - 1].is_same_as(typed) { check_is_unlisted(list, typed) }
-      list.entered[row - 1] = typed
+    :adjustment(row) => @edit_adjustment(edit job.adjustments, row) catch Protected(reason) {
+      fail Refusal { field: :first, message: reason.message }
     }
     :new_letter => {
       (name, value) = @typed_letter(job.values)

@@ -51,13 +51,15 @@ fn kind_and_size(values: ValueTable, amount: Amount) -> Text {
   "{amount.sign().noun} of {number(amount.magnitude(values))}"
 }
 
+pub const no_adjustment = "No addition or subtraction"
+
 // For example, "Stated addition of 3: üçler geldi" or "Stated addition of 6 (elif he): âh".
 pub fn adjustment(job: Commission) -> Text {
   claim if job.adjustments.in_use() is some(stated) {
     result.starts_with("Stated {kind_and_size(job.values, stated.amount)}")
   }
 
-  stated = job.adjustments.in_use() else return "No addition or subtraction"
+  stated = job.adjustments.in_use() else return no_adjustment
   spelled = if stated.amount is :spelled(_, names) { " ({listed(names)})" } else { "" }
   reason = if stated.reason.is_empty() { "" } else { ": {stated.reason}" }
   "Stated {kind_and_size(job.values, stated.amount)}{spelled}{reason}"

@@ -1,8 +1,9 @@
 // What the screen shows, and what each key does.
-part worksheet_view, values_view, suggestions_view, form_view
+part worksheet_view, values_view, adjustments_view, suggestions_view, form_view
 
 import extra/term_ui as ui
 import extra/tui { Style }
+import ./adjustments { Adjustment }
 import ./app { App }
 import ./commission { Commission }
 import ./form { Form, Purpose }
@@ -27,6 +28,7 @@ pub fn show(edit app: App) {
   match copy app.page {
     :worksheet => worksheet(edit app)
     :values => value_table(edit app)
+    :adjustments => adjustment_list(edit app)
     :suggestions(found) => suggestion_list(edit app, found)
   }
 

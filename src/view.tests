@@ -4,7 +4,9 @@ import ./adjustments { Adjustment, Number }
 import ./commission { Place, Word }
 import ./model
 import ./proof_sheet
-import ./samples { SimilarWord, SimilarWords, commission_of, conquest, stating }
+import ./samples {
+  SimilarWord, SimilarWords, commission_of, conquest, stating, with_three_adjustments,
+}
 
 const down = "\x1b[B"
 const escape = "\x1b"
@@ -493,7 +495,7 @@ fn has_wrapped(shown: Str, text: Str) -> Bool {
 }
 
 test "no page misleads on a screen of any size" (case: Case, columns: u8, rows: u8) {
-  check_size(case.job(), each("", "v", "f", "e"), Int(columns), Int(rows))
+  check_size(case.job(), each("", "v", "t", "f", "e"), Int(columns), Int(rows))
 }
 
 // Drawn sizes are seldom in the narrow band where the verdict wraps or is cut off.
@@ -511,7 +513,7 @@ test "exact isn't parted from its Not" {
 test "a form doesn't cover the warning" {
   var desk = Desk(conquest())
   desk.app.set_sheet(:unreadable)
-  desk.press(each("e", "yx\r\r", "+", "vn"))
+  desk.press(each("e", "yx\r\r", "+", "++elif he", "vn", "tn"))
   expect desk.app.form is not none and desk.shows(outdated) and desk.shows("Total 857 Exact")
 }
 
@@ -623,6 +625,8 @@ table Mistake       | opening: Str | first: Str  | second: Str | is_in_first: Bo
   repeat_by_edit    | "\x1b[Be"    | "şın he re" | "şehr"      | true
   year              | "y"          | "14480"     | "Ayşe"      | true
   amount            | "+"          | "3x"        | "elif-be"   | true
+  unsigned_letters  | "tn"         | "elif he"   | "âh"        | true
+  sign_alone        | "tn"         | "+"         | "âh"        | true
   two_names         | "vn"         | "lam elif"  | "31"        | true
   taken_name        | "vn"         | "be"        | "2"         | true
   new_value         | "vn"         | "hemze"     | "1x"        | false
@@ -660,4 +664,48 @@ test "keys that are typed ahead of a refusal go to the wrong field's end too" {
   var desk = Desk(conquest())
   desk.press("yxx\r\r{backspace}\r\r{backspace}\r\ry{clear}14480\x1b[H\rAyşe\r{backspace}\r\r")
   expect desk.app.job.year == 1448 and desk.app.job.client == "Ayşe"
+}
+
+// The keys that select this row of a list, counting from 0.
+fn to_row(row: Size) -> Text { "\x1b[H{down.repeat(row)}" }
+
+test "t lists the adjustments, and n adds one at the end without using it" {
+  var desk = Desk(commission_of(863, [two_cities, "tayyibetün: tı ye be te"]))
+  desk.press("tn+elif he\râh\rn-3\rüçler gitti\rn-dal ye vav\rdîv çıktı\r")
+  expect desk.app.job == with_three_adjustments(863) and desk.shows("Total 926 Not")
+  expect desk.shows("● No addition or subtraction") and desk.shows("○ +6 elif 1 + he 5 âh")
+  expect desk.shows("○ -3 üçler gitti")
+  expect desk.selected() == "○ -20 dal 4 + ye 10 + vav 6 dîv çıktı"
+
+  desk.press("{to_row(1)}n{each("", "0")}\rhiç\r")
+  expect desk.app.job == with_three_adjustments(863) and desk.selected().ends_with("âh")
+  desk.press(escape)
+  expect desk.shows("Wording")
+}
+
+test "a row can be used, edited and removed, and each of those undone" {
+  var desk = Desk(with_three_adjustments(863))
+  desk.press("t{to_row(2)}\r")
+  expect desk.selected() == "● -3 üçler gitti" and desk.shows("○ No addition or subtraction")
+  desk.press("e{backspace}7\r\r")
+  expect desk.shows("Total 926 - 7 = 919")
+  desk.press("x")
+  expect desk.shows("● No addition or subtraction") and not desk.shows("üçler")
+  desk.press("uuu")
+  expect desk.app.job == with_three_adjustments(863)
+}
+
+test "the first row can't be edited or removed" {
+  var desk = Desk(with_three_adjustments(863))
+  desk.press("t{each("e", "x")}")
+  expect desk.shows("The first row can't be edited or removed.")
+  expect desk.app.job == with_three_adjustments(863) and desk.app.form is none
+}
+
+test "a wrong or repeated amount is refused, with the cursor in Amount" {
+  amount = each("elif he", "+", "+3x", "+10000", "+ ELİF, HE")
+  var desk = Desk(with_three_adjustments(863))
+  desk.press("{each("+", "tn")}{amount}\râh\r")
+  expect desk.session.focused_name() == "Amount" and desk.app.job == with_three_adjustments(863)
+  expect desk.shows("You already have this adjustment.") == (amount == "+ ELİF, HE")
 }
