@@ -68,8 +68,11 @@ pub spec fn effect(values: ValueTable, amount: Amount?) -> Int {
 }
 
 // Her list. Row 0 is for no adjustment, and those that she has entered follow it.
-pub data Adjustments { entered: List<Adjustment> = [], row_in_use: Size = 0 }
-  where row_in_use <= entered.size
+pub data Adjustments {
+  entered: List<Adjustment> = [],
+  row_in_use: Size = 0,
+  is_locked: Bool = false,
+} where row_in_use <= entered.size
 
 pub fn Adjustments.row_count(self) -> Size { @entered.size + 1 }
 
@@ -77,15 +80,42 @@ pub fn Adjustments.at_row(self, row: Size) -> read Adjustment? { @entered.get(ro
 
 pub fn Adjustments.in_use(self) -> read Adjustment? { @at_row(@row_in_use) }
 
+// The lock is as it was, and if it's on, so is the adjustment in use, or the lack of one.
+pub spec fn keeps_locked(before: Adjustments, after: Adjustments) -> Bool {
+  after.is_locked == before.is_locked and if before.is_locked { after.in_use() == before.in_use() }
+}
+
+pub spec fn is_protected(list: Adjustments, row: Int) -> Bool {
+  row == 0 or (list.is_locked and row == list.row_in_use)
+}
+
 // Why a row can't be changed.
 pub table Protected | message: Str {
   first_row         | "The first row can't be edited or removed."
+  locked            | "The adjustment is locked. To unlock it, press t and then l."
 }
 
+pub fn Adjustments.check_unlocked(self) {
+  if @is_locked { fail Protected.locked }
+}
+
+// A lock protects only the row in use, so the others can still be edited.
 pub fn Adjustments.check_editable(self, row: Size) {
-  claim fails == (row == 0)
+  claim fails == is_protected(self, row)
 
   if row == 0 { fail Protected.first_row }
+  if row == @row_in_use { @check_unlocked() }
+}
+
+pub fn Adjustments.choose(edit self, row: Size) {
+  require row <= @entered.size
+
+  claim keeps_locked(old self, self) and @entered == old @entered
+  claim fails == (old @is_locked and row != old @row_in_use)
+  claim @row_in_use == if fails { old @row_in_use } else { row }
+
+  if row != @row_in_use { @check_unlocked() }
+  @row_in_use = row
 }
 
 // Removing the row in use puts the first row in use.
@@ -102,7 +132,8 @@ pub spec fn removes_row(before: Adjustments, after: Adjustments, row: Int) -> Bo
 pub fn Adjustments.remove(edit self, row: Size) {
   require row <= @entered.size
 
-  claim fails == (row == 0)
+  claim keeps_locked(old self, self)
+  claim fails == is_protected(old self, row)
   claim if fails { self == old self } else { removes_row(old self, self, row) }
 
   @check_editable(row)
@@ -115,5 +146,6 @@ pub fn Adjustments.remove(edit self, row: Size) {
     } else {
       @row_in_use
     },
+    is_locked: @is_locked,
   }
 }

@@ -15,6 +15,7 @@ fn adjustment_list(edit app: App) {
   if is_typed('n', "new adjustment") { app.open_form(:new_adjustment(is_used: false)) }
   if is_typed('e', "edit") { app.edit_adjustment(selected) }
   if ui.is_pressed(:enter, help: "use") { app.use_adjustment(selected) }
+  if is_typed('l', "lock") { app.toggle_adjustment_lock() }
   if is_typed('x', "remove") { app.remove_adjustment(selected) }
   if is_typed('+', "edit the one in use") { app.state_adjustment() }
   if ui.is_pressed(:escape, help: "back") { app.page = :worksheet }
@@ -35,5 +36,7 @@ fn adjustment_item(job: Commission, row: Size) {
     } else {
       ui.text(phrases.no_adjustment, style: style, width: :fill)
     }
+
+    ui.label(if is_in_use and job.adjustments.is_locked { "locked" } else { "" }, width: :fixed(6))
   })
 }

@@ -1,9 +1,10 @@
 // The state of the interface, and what the user can do to it.
+import ./adjustments { keeps_locked }
 import ./commission { Commission }
 import ./form { Form, Purpose }
 import ./proof_sheet { SavedSheet }
 import ./suggestions { Suggestions }
-import ./wording { Locked, Spot, locked_words }
+import ./wording { Spot, locked_words }
 
 // Nothing edits the commission while suggestions are shown, so they can't go stale.
 pub type Page = worksheet | values | adjustments | suggestions(Frozen<Suggestions>)
@@ -76,6 +77,7 @@ pub fn App.open_form(edit self, purpose: Purpose) { @form = Form(purpose, @job) 
 // A form that's refused stays open, to be corrected.
 pub fn App.submit_form(edit self) {
   claim locked_words(@job.places) == locked_words(old @job.places)
+  claim keeps_locked(old @job.adjustments, @job.adjustments)
 
   // A refused form changes nothing, and loses nothing that she typed.
   claim if old @form is not none and @form is none { Form.apply returned _ }
@@ -105,20 +107,20 @@ pub fn App.submit_form(edit self) {
 }
 
 pub fn App.edit_word(edit self, spot: Spot) {
-  wording.check_unlocked(@job.places, spot) catch locked { return @explain(locked) }
+  wording.check_unlocked(@job.places, spot) catch locked { return @notify(locked.message()) }
   @open_form(:word(spot))
 }
 
 pub fn App.choose_word(edit self, spot: Spot) {
   claim locked_words(@job.places) == locked_words(old @job.places)
 
-  wording.choose(edit @job.places, spot) catch locked { @explain(locked) }
+  wording.choose(edit @job.places, spot) catch locked { @notify(locked.message()) }
 }
 
 pub fn App.remove_word(edit self, spot: Spot) {
   claim locked_words(@job.places) == locked_words(old @job.places)
 
-  wording.remove(edit @job.places, spot) catch locked { @explain(locked) }
+  wording.remove(edit @job.places, spot) catch locked { @notify(locked.message()) }
 }
 
 pub fn App.toggle_lock(edit self, at: Size) {
@@ -128,23 +130,30 @@ pub fn App.toggle_lock(edit self, at: Size) {
 
 // Edits the adjustment in use. With none, it adds one and uses it.
 pub fn App.state_adjustment(edit self) {
+  @job.adjustments.check_unlocked() catch reason { return @notify(reason.message) }
   row = @job.adjustments.row_in_use
   @open_form(if row == 0 { :new_adjustment(is_used: true) } else { :adjustment(row) })
 }
 
 pub fn App.edit_adjustment(edit self, row: Size) {
-  @job.adjustments.check_editable(row) catch reason {
-    @notice = reason.message
-    return
-  }
-
+  @job.adjustments.check_editable(row) catch reason { return @notify(reason.message) }
   @open_form(:adjustment(row))
 }
 
-pub fn App.use_adjustment(edit self, row: Size) { @job.adjustments.row_in_use = row }
+pub fn App.use_adjustment(edit self, row: Size) {
+  claim keeps_locked(old @job.adjustments, @job.adjustments)
+
+  @job.adjustments.choose(row) catch reason { @notify(reason.message) }
+}
 
 pub fn App.remove_adjustment(edit self, row: Size) {
-  @job.adjustments.remove(row) catch reason { @notice = reason.message }
+  claim keeps_locked(old @job.adjustments, @job.adjustments)
+
+  @job.adjustments.remove(row) catch reason { @notify(reason.message) }
+}
+
+pub fn App.toggle_adjustment_lock(edit self) {
+  @job.adjustments.is_locked = not @job.adjustments.is_locked
 }
 
 pub fn App.remove_letter(edit self, name: Str) {
@@ -177,4 +186,4 @@ pub fn App.accept(edit self, line: Commission) {
   @page = :worksheet
 }
 
-fn App.explain(edit self, locked: Locked) { @notice = locked.message() }
+fn App.notify(edit self, message: Str) { @notice = message }

@@ -1,6 +1,8 @@
 // The small forms in which something is typed, and what each does to the commission.
 import unicode
-import ./adjustments { Adjustment, Adjustments, Amount, Number, Protected, Sign }
+import ./adjustments {
+  Adjustment, Adjustments, Amount, Number, Protected, Sign, is_protected, keeps_locked,
+}
 import ./commission { Commission, Place, Word, Year }
 import ./letters { Name, Spelling, Value, ValueTable }
 import ./wording { Spot, is_locked_word, locked_words }
@@ -167,6 +169,14 @@ fn check_is_unlisted(list: Adjustments, typed: Adjustment) {
   }
 }
 
+fn Form.add_adjustment(self, edit list: Adjustments, is_used: Bool) {
+  typed = @typed_adjustment() else return
+  if is_used { list.check_unlocked() }
+  check_is_unlisted(list, typed)
+  list.entered.push(typed)
+  if is_used { list.row_in_use = list.entered.size }
+}
+
 fn Form.edit_adjustment(self, edit list: Adjustments, row: Size) {
   list.check_editable(row)
   typed = @typed_adjustment() else return list.remove(row)
@@ -237,6 +247,8 @@ spec fn has_adjustment(list: Adjustments, typed: Adjustment) -> Bool {
 pub fn Form.apply(self, edit job: Commission) {
   claim locked_words(job.places) == locked_words(old job.places)
   claim if @purpose is :word(spot) and is_locked_word(old job.places, spot) { fails }
+  claim keeps_locked(old job.adjustments, job.adjustments)
+  claim if @purpose is :adjustment(row) and is_protected(old job.adjustments, row) { fails }
   claim if fails { identical(job, old job) }
   claim changes_only_its_part(@purpose, old job, job)
   claim if succeeds and @typed_word() returns word {
@@ -273,7 +285,7 @@ pub fn Form.apply(self, edit job: Commission) {
       and if succeeds { job.year is some(year) and number_in(@first) == year }
   }
 
-  // The list gets just the adjustment that she typed, unless that would be a new repeat.
+  // The list gets just the adjustment that she typed, unless a lock or a new repeat stops it.
   spec listed = old job.adjustments
   claim if @purpose is :new_adjustment(_) | :adjustment(_) and succeeds {
     @typed_adjustment() returns _
@@ -282,7 +294,7 @@ pub fn Form.apply(self, edit job: Commission) {
   claim if @purpose is :new_adjustment(is_used) and @typed_adjustment() returns typed {
     match typed {
       none => succeeds and job.adjustments == listed
-      some(added) => fails == has_adjustment(listed, added)
+      some(added) => fails == (has_adjustment(listed, added) or (is_used and listed.is_locked))
         and if succeeds {
           job.adjustments.entered == listed.entered + [added]
             and job.adjustments.row_in_use
@@ -291,7 +303,9 @@ pub fn Form.apply(self, edit job: Commission) {
     }
   }
 
-  claim if @purpose is :adjustment(row) and row > 0 and @typed_adjustment() returns typed {
+  claim if @purpose is :adjustment(row)
+      and not is_protected(listed, row)
+      and @typed_adjustment() returns typed {
     match typed {
       none => succeeds and adjustments.removes_row(listed, job.adjustments, row)
       some(edited) => fails
@@ -348,10 +362,11 @@ pub fn Form.apply(self, edit job: Commission) {
       job.year = parse_year(@first)
       job.client = unicode.trim(@second)
     }
-    :new_adjustment(is_used) => if @typed_adjustment() is some(typed) {
-      check_is_unlisted(job.adjustments, typed)
-      job.adjustments.entered.push(typed)
-      if is_used { job.adjustments.row_in_use = job.adjustments.entered.size }
+    :new_adjustment(is_used) => @add_adjustment(
+      edit job.adjustments,
+      is_used,
+    ) catch Protected(reason) {
+      fail Refusal { field: :first, message: reason.message }
     }
     :adjustment(row) => @edit_adjustment(edit job.adjustments, row) catch Protected(reason) {
       fail Refusal { field: :first, message: reason.message }

@@ -1,6 +1,6 @@
 // A Session runs the view with no terminal.
 import unicode
-import ./adjustments { Adjustment, Number }
+import ./adjustments { Adjustment, Adjustments, Number }
 import ./commission { Place, Word }
 import ./model
 import ./proof_sheet
@@ -248,6 +248,12 @@ const any_keys: List<Text> = [
   "{down} {down} {down}",
   "{escape} f {down}",
   "{escape} f \r",
+  "{escape} t",
+  "{escape} t l",
+  "{escape} t {down} \r",
+  "{escape} t n + b e \r \r",
+  "{escape} t n - 1 \r \r",
+  "{escape} t n - z \r \r",
 ]
 
 fn locked_in(job: Commission) -> List<Word> {
@@ -305,8 +311,42 @@ fn form_for_word_key(job: Commission, spot: Spot, key: Str) -> Purpose? {
     "a" => :alternative(spot.place)
     "e" if not place.is_locked or place.chosen != spot.word => :word(spot)
     "y" => :year_and_client
-    "+" if job.adjustments.row_in_use == 0 => :new_adjustment(is_used: true)
-    "+" => :adjustment(job.adjustments.row_in_use)
+    "+" => form_for_plus(job.adjustments)
+    else => none
+  }
+}
+
+fn form_for_plus(list: Adjustments) -> Purpose? {
+  if list.is_locked { return none }
+  if list.row_in_use == 0 { :new_adjustment(is_used: true) } else { :adjustment(list.row_in_use) }
+}
+
+fn may_edit(list: Adjustments, row: Size) -> Bool {
+  row > 0 and (not list.is_locked or row != list.row_in_use)
+}
+
+// What a key should make of the list, on its page with this row selected.
+fn after_list_key(before: Adjustments, row: Size, key: Str) -> Adjustments {
+  var list = copy before
+  match key {
+    "l" => list.is_locked = not list.is_locked
+    "\r" if not list.is_locked => list.row_in_use = row
+    "x" if may_edit(list, row) => {
+      if list.row_in_use == row { list.row_in_use = 0 }
+      if list.row_in_use > row { list.row_in_use -= 1 }
+      list.entered.remove(row - 1)
+    }
+    else => {}
+  }
+
+  list
+}
+
+fn form_for_list_key(list: Adjustments, row: Size, key: Str) -> Purpose? {
+  match key {
+    "n" => :new_adjustment(is_used: false)
+    "e" if may_edit(list, row) => :adjustment(row)
+    "+" => form_for_plus(list)
     else => none
   }
 }
@@ -330,6 +370,11 @@ fn without_edit(after: Commission, purpose: Purpose, before: Commission) -> Comm
 // Checks any key but undo.
 fn check_change(before: App, key: Str, after: App) {
   if key != "l" { expect locked_in(after.job) == locked_in(before.job) }
+  if before.job.adjustments.is_locked {
+    expect after.job.adjustments.in_use() == before.job.adjustments.in_use()
+    expect after.job.adjustments.is_locked or key == "l"
+  }
+
   if before.form is some(open) {
     is_submitted = key == "\r" and after.form is none
     rest = if is_submitted { without_edit(after.job, open.purpose, before.job) } else { after.job }
@@ -337,6 +382,11 @@ fn check_change(before: App, key: Str, after: App) {
   } else if before.page is :worksheet and spot_of_row(before.job, before.word_row) is some(spot) {
     expect after.job == after_word_key(before.job, spot, key)
     expect after.form?.purpose == form_for_word_key(before.job, spot, key)
+  } else if before.page is :adjustments {
+    list = before.job.adjustments
+    expect after.job
+      == Commission { ..before.job, adjustments: after_list_key(list, before.adjustment_row, key) }
+    expect after.form?.purpose == form_for_list_key(list, before.adjustment_row, key)
   } else if before.page is :suggestions(found) and key == "\r" {
     expect after.job
       == Commission { ..before.job, places: found.lines[before.suggestion_row].places }
@@ -708,4 +758,29 @@ test "a wrong or repeated amount is refused, with the cursor in Amount" {
   desk.press("{each("+", "tn")}{amount}\râh\r")
   expect desk.session.focused_name() == "Amount" and desk.app.job == with_three_adjustments(863)
   expect desk.shows("You already have this adjustment.") == (amount == "+ ELİF, HE")
+}
+
+test "l locks the row in use, whichever is selected, and the others can still be edited" {
+  var desk = Desk(with_three_adjustments(857))
+  desk.press("+-69\r\rt{to_row(1)}l{to_row(4)}")
+  expect desk.selected() == "● -69 locked"
+  job = copy desk.app.job
+  desk.press(each("e", "+", "x", "{to_row(0)}\r", "{to_row(1)}\r"))
+  expect desk.shows("The adjustment is locked.") and desk.app.job == job and desk.app.form is none
+
+  desk.press("{to_row(1)}e\r!\r")
+  expect desk.selected().ends_with("âh!")
+  desk.press("x")
+  expect desk.shows("● -69 locked") and not desk.shows("âh")
+  desk.press("l{to_row(3)}x")
+  expect desk.shows("Total 926 Not")
+}
+
+test "with the first row locked, + can't state an adjustment, but n can list one" {
+  var desk = Desk(conquest())
+  desk.press("tln+3\r\r")
+  expect desk.shows("● No addition or subtraction locked") and desk.selected() == "○ +3"
+  desk.press(escape)
+  desk.press("+")
+  expect desk.shows("The adjustment is locked.") and desk.app.form is none
 }
