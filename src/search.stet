@@ -4,8 +4,8 @@
 // first works back from the last slot to find which sums can be made, and then goes forward along
 // just the paths that end at the goal.
 
-// `id` is for the caller. A candidate is a change unless it's the one that's in use now.
-pub data Candidate { id: Size, value: Size, is_change: Bool }
+// `id` is for the caller. Of two ways to make a sum, it prefers the one whose costs add up to less.
+pub data Candidate { id: Size, value: Size, cost: Size }
 
 pub type Slot = List<Candidate>
 
@@ -15,7 +15,7 @@ pub type Picks = List<Candidate>
 // `nearest` has the closest miss below the goal and the closest above it, where there is one.
 pub type Found = exact(List<Picks>) | nearest(List<Picks>)
 
-// The sums that some slots can make, each with the fewest changes that make it.
+// The sums that some slots can make, each with the cost of the cheapest way to make it.
 type Sums = Map<Int, Int>
 
 pub spec fn fits(slots: [Slot], picks: [Candidate]) -> Bool {
@@ -24,10 +24,10 @@ pub spec fn fits(slots: [Slot], picks: [Candidate]) -> Bool {
 
 pub spec fn total_of(picks: [Candidate]) -> Int { picks.sum(pick => pick.value) }
 
-pub spec fn changes_of(picks: [Candidate]) -> Int { picks.count(pick => pick.is_change) }
+pub spec fn cost_of(picks: [Candidate]) -> Int { picks.sum(pick => pick.cost) }
 
-pub spec fn fewest_come_first(ways: [Picks]) -> Bool {
-  every at in 1..ways.size { changes_of(ways[at - 1]) <= changes_of(ways[at]) }
+pub spec fn cheapest_come_first(ways: [Picks]) -> Bool {
+  every at in 1..ways.size { cost_of(ways[at - 1]) <= cost_of(ways[at]) }
 }
 
 // The sum is on the same side of the goal as the other, and no further from it.
@@ -35,7 +35,7 @@ pub spec fn is_as_near(sum: Int, other: Int, goal: Int) -> Bool {
   other <= sum <= goal or goal <= sum <= other
 }
 
-// Returns at most `limit` ways to make the goal, starting with those that change least.
+// Returns at most `limit` ways to make the goal, starting with the cheapest.
 pub fn find(slots: [Slot], goal: Int, limit: Size) -> Found {
   require limit > 0
 
@@ -44,8 +44,8 @@ pub fn find(slots: [Slot], goal: Int, limit: Size) -> Found {
   }
 
   claim if result is :exact(ways) {
-    fewest_come_first(ways) and every picks: Picks {
-      if fits(slots, picks) and total_of(picks) == goal { changes_of(ways[0]) <= changes_of(picks) }
+    cheapest_come_first(ways) and every picks: Picks {
+      if fits(slots, picks) and total_of(picks) == goal { cost_of(ways[0]) <= cost_of(picks) }
     }
   }
 
@@ -65,7 +65,7 @@ pub fn find(slots: [Slot], goal: Int, limit: Size) -> Found {
 
   sums = sums_from_each_slot(slots, goal)
   prove every picks: Picks {
-    if fits(slots, picks) { covers(sums[0], total_of(picks), changes_of(picks), goal) }
+    if fits(slots, picks) { covers(sums[0], total_of(picks), cost_of(picks), goal) }
   } by {
     misses_no_sum(sums, slots, goal, picks, 0)
   }
@@ -115,7 +115,7 @@ fn add_slot(slot: Slot, later: Sums, goal: Int) -> Sums {
   for at, candidate in slot {
     invariant invents_none(sums, slot, later)
     invariant every done in slot[..at] {
-      every sum, changes in later { makes(sums, sum + done.value, changes + done.cost()) }
+      every sum, cost in later { makes(sums, sum + done.value, cost + done.cost) }
     }
 
     add_candidate(edit sums, candidate, later)
@@ -128,19 +128,17 @@ fn add_slot(slot: Slot, later: Sums, goal: Int) -> Sums {
 }
 
 fn add_candidate(edit sums: Sums, candidate: Candidate, later: Sums) {
-  claim every sum, changes in sums {
-    (old sums).get(sum) == changes or is_made_with(candidate, later, sum, changes)
+  claim every sum, cost in sums {
+    (old sums).get(sum) == cost or is_made_with(candidate, later, sum, cost)
   }
 
-  claim every sum, changes in old sums { makes(sums, sum, changes) }
-  claim every sum, changes in later {
-    makes(sums, sum + candidate.value, changes + candidate.cost())
-  }
+  claim every sum, cost in old sums { makes(sums, sum, cost) }
+  claim every sum, cost in later { makes(sums, sum + candidate.value, cost + candidate.cost) }
 
-  for sum, later_changes in later {
-    changes = later_changes + candidate.cost()
-    edit fewest = sums.get_or_insert(sum + candidate.value, changes)
-    fewest = min(fewest, changes)
+  for sum, later_cost in later {
+    cost = later_cost + candidate.cost
+    edit cheapest = sums.get_or_insert(sum + candidate.value, cost)
+    cheapest = min(cheapest, cost)
   }
 }
 
@@ -160,33 +158,32 @@ fn greatest_below(sums: Sums, goal: Int) -> Int? {
   sums.keys().filter(sum => sum < goal).max()
 }
 
-fn Candidate.cost(self) -> Int {
-  if @is_change { 1 } else { 0 }
-}
+// The picks for the first few slots. `rest` is what the other slots have to make, and `cheapest` is
+// the cost of the best way to finish, counting the `cost` of these picks.
+data Partial { picks: Picks, rest: Int, cost: Int, cheapest: Int }
 
-// The picks for the first few slots. `rest` is what the other slots have to make, and `fewest` is
-// the number of changes in the best way to finish, counting the `changes` that are already made.
-data Partial { picks: Picks, rest: Int, changes: Int, fewest: Int }
-
-// Since each `fewest` is exact, the best `limit` ways all begin with one of the best `limit`
+// Since each `cheapest` is exact, the best `limit` ways all begin with one of the best `limit`
 // starts.
 fn ways_to_make(slots: [Slot], sums: [Sums], total: Int, limit: Size) -> List<Picks> {
   proved require leads_to_zero(sums, slots) and sums[0].has(total) and limit > 0
-  claim result.size > 0 and changes_of(result[0]) <= sums[0][total] and fewest_come_first(result)
+  claim result.size > 0 and cost_of(result[0]) <= sums[0][total] and cheapest_come_first(result)
   claim every way in result { fits(slots, way) and total_of(way) == total }
 
-  fewest = sums[0][total]
-  var partials: List<Partial> = [Partial { picks: [], rest: total, changes: 0, fewest }]
+  cheapest = sums[0][total]
+  var partials: List<Partial> = [Partial { picks: [], rest: total, cost: 0, cheapest }]
   for at, slot in slots {
-    invariant partials.size > 0 and partials[0].fewest <= fewest
-    invariant every next in 1..partials.size { partials[next - 1].fewest <= partials[next].fewest }
+    invariant partials.size > 0 and partials[0].cheapest <= cheapest
+    invariant every next in 1..partials.size {
+      partials[next - 1].cheapest <= partials[next].cheapest
+    }
+
     invariant every partial in partials { is_on_course(partial, slots[..at], sums[at], total) }
 
     partials = extend_all(partials, slot, sums[at + 1])
-    prove any partial in partials { partial.fewest <= fewest }
+    prove any partial in partials { partial.cheapest <= cheapest }
     prove every partial in partials { is_on_course(partial, slots[..at + 1], sums[at + 1], total) }
-    partials.sort_by(partial => partial.fewest)
-    prove partials[0].fewest <= fewest
+    partials.sort_by(partial => partial.cheapest)
+    prove partials[0].cheapest <= cheapest
     partials.truncate(limit)
   }
 
@@ -196,10 +193,10 @@ fn ways_to_make(slots: [Slot], sums: [Sums], total: Int, limit: Size) -> List<Pi
 // Extends each partial by each candidate that leaves a sum which the later slots can make.
 fn extend_all(partials: [Partial], slot: Slot, later: Sums) -> List<Partial> {
   claim every longer in result {
-    later.get(longer.rest) == longer.fewest - longer.changes and any partial in partials {
+    later.get(longer.rest) == longer.cheapest - longer.cost and any partial in partials {
       any candidate in slot {
         longer.picks == partial.picks + [candidate]
-          and longer.changes == partial.changes + candidate.cost()
+          and longer.cost == partial.cost + candidate.cost
           and longer.rest == partial.rest - candidate.value
       }
     }
@@ -207,10 +204,8 @@ fn extend_all(partials: [Partial], slot: Slot, later: Sums) -> List<Partial> {
 
   claim every partial in partials {
     every candidate in slot {
-      if later.get(partial.rest - candidate.value) is some(changes) {
-        any longer in result {
-          longer.fewest == partial.changes + candidate.cost() + changes
-        }
+      if later.get(partial.rest - candidate.value) is some(cost) {
+        any longer in result { longer.cheapest == partial.cost + candidate.cost + cost }
       }
     }
   }
@@ -219,10 +214,10 @@ fn extend_all(partials: [Partial], slot: Slot, later: Sums) -> List<Partial> {
   for partial in partials {
     for candidate in slot {
       rest = partial.rest - candidate.value
-      later_changes = later.get(rest) else continue
-      changes = partial.changes + candidate.cost()
+      later_cost = later.get(rest) else continue
+      cost = partial.cost + candidate.cost
       picks = partial.picks + [candidate]
-      extended.push(Partial { picks, rest, changes, fewest: changes + later_changes })
+      extended.push(Partial { picks, rest, cost, cheapest: cost + later_cost })
     }
   }
 
@@ -235,26 +230,26 @@ spec fn is_only_zero(sums: Sums) -> Bool {
   sums.get(0) == 0 and every sum, _ in sums { sum == 0 }
 }
 
-spec fn is_made_with(candidate: Candidate, later: Sums, sum: Int, changes: Int) -> Bool {
-  later.get(sum - candidate.value) == changes - candidate.cost()
+spec fn is_made_with(candidate: Candidate, later: Sums, sum: Int, cost: Int) -> Bool {
+  later.get(sum - candidate.value) == cost - candidate.cost
 }
 
 // Each of the sums can be made from a candidate and a later sum.
 spec fn invents_none(sums: Sums, slot: [Candidate], later: Sums) -> Bool {
-  every sum, changes in sums {
-    any candidate in slot { is_made_with(candidate, later, sum, changes) }
+  every sum, cost in sums {
+    any candidate in slot { is_made_with(candidate, later, sum, cost) }
   }
 }
 
-// The total can be made with at most this many changes.
-spec fn makes(sums: Sums, total: Int, changes: Int) -> Bool {
-  sums.get(total) is some(fewest) and fewest <= changes
+// The total can be made for at most this cost.
+spec fn makes(sums: Sums, total: Int, cost: Int) -> Bool {
+  sums.get(total) is some(cheapest) and cheapest <= cost
 }
 
 // A total past the goal may be left out in favor of a nearer one.
-spec fn covers(sums: Sums, total: Int, changes: Int, goal: Int) -> Bool {
+spec fn covers(sums: Sums, total: Int, cost: Int, goal: Int) -> Bool {
   if total <= goal {
-    makes(sums, total, changes)
+    makes(sums, total, cost)
   } else {
     any sum, _ in sums { goal < sum <= total }
   }
@@ -262,8 +257,8 @@ spec fn covers(sums: Sums, total: Int, changes: Int, goal: Int) -> Bool {
 
 spec fn follows(sums: Sums, slot: [Candidate], later: Sums, goal: Int) -> Bool {
   invents_none(sums, slot, later) and every candidate in slot {
-    every sum, changes in later {
-      covers(sums, sum + candidate.value, changes + candidate.cost(), goal)
+    every sum, cost in later {
+      covers(sums, sum + candidate.value, cost + candidate.cost, goal)
     }
   }
 }
@@ -282,13 +277,13 @@ spec fn are_sums(sums: [Sums], slots: [Slot], goal: Int) -> Bool {
 spec fn is_on_course(partial: Partial, done: [Slot], later: Sums, total: Int) -> Bool {
   fits(done, partial.picks)
     and total_of(partial.picks) + partial.rest == total
-    and partial.changes == changes_of(partial.picks)
-    and later.get(partial.rest) == partial.fewest - partial.changes
+    and partial.cost == cost_of(partial.picks)
+    and later.get(partial.rest) == partial.cheapest - partial.cost
 }
 
 proof fn misses_no_sum(sums: [Sums], slots: [Slot], goal: Int, picks: [Candidate], at: Int) {
   require are_sums(sums, slots, goal) and fits(slots, picks) and 0 <= at <= slots.size
-  claim covers(sums[at], total_of(picks[at..]), changes_of(picks[at..]), goal)
+  claim covers(sums[at], total_of(picks[at..]), cost_of(picks[at..]), goal)
   decreases slots.size - at
 
   if at < slots.size { misses_no_sum(sums, slots, goal, picks, at + 1) }

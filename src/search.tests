@@ -1,15 +1,15 @@
-// The first value of each slot is the one in use.
+// The first value of each slot is the one in use, and any other costs 1.
 fn slots_of(values: [List<Size>]) -> List<Slot> {
   values.map(slot => List.filled_by(slot.size, id => Candidate {
     id,
     value: slot[id],
-    is_change: id > 0,
+    cost: min(id, 1),
   }))
 }
 
 fn ids(ways: [Picks]) -> List<List<Size>> { ways.map(picks => picks.map(pick => pick.id)) }
 fn sum_of(picks: Picks) -> Int { picks.sum(pick => pick.value) }
-fn changes_in(picks: Picks) -> Int { picks.count(pick => pick.is_change) }
+fn cost_in(picks: Picks) -> Int { picks.sum(pick => pick.cost) }
 
 fn every_combination(slots: [Slot]) -> List<Picks> {
   var ways: List<Picks> = [[]]
@@ -39,11 +39,12 @@ test "it finds the one way in a trillion combinations" {
   var values = List.filled_by(39, _ => List<Size>() + [1, 0])
   values.push([5, 1400])
   :exact(ways) = find(slots_of(values), 1400, 9) else panic("there's one way")
-  expect ways.size == 1 and changes_in(ways[0]) == 40
+  expect ways.size == 1 and cost_in(ways[0]) == 40
 }
 
 type SmallValue = Size where it <= 12
-type SmallSlot = List<SmallValue> where 1 <= it.size <= 4
+type SmallCost = Size where it <= 3
+type SmallSlot = List<(SmallValue, SmallCost)> where 1 <= it.size <= 4
 type FewSlots = List<SmallSlot> where it.size <= 5
 type SmallGoal = Int where -2 <= it <= 40
 type SmallLimit = Size where 1 <= it <= 6
@@ -53,21 +54,26 @@ test "it agrees with trying every combination" (
   goal: SmallGoal,
   limit: SmallLimit,
 ) {
-  slots = slots_of(values.map(slot => slot.map(value => Size(value))))
-  all = every_combination(slots).sorted_by(picks => changes_in(picks))
+  slots = values.map(slot => List.filled_by(slot.size, id => Candidate {
+    id,
+    value: slot[id].0,
+    cost: slot[id].1,
+  }))
+
+  all = every_combination(slots).sorted_by(picks => cost_in(picks))
   hits = all.filter(picks => sum_of(picks) == goal)
   match find(slots, goal, limit) {
     :exact(ways) => {
       expect not ways.is_empty()
         and ways.all(way => hits.has(way) and ways.count(other => other == way) == 1)
-      expect ways.map(way => changes_in(way)) == hits.first_items(limit).map(hit => changes_in(hit))
+      expect ways.map(way => cost_in(way)) == hits.first_items(limit).map(hit => cost_in(hit))
     }
     :nearest(ways) => {
       expect hits.is_empty() and ways.all(way => all.has(way))
-      scores = all.map(picks => (sum_of(picks), changes_in(picks)))
+      scores = all.map(picks => (sum_of(picks), cost_in(picks)))
       below = scores.filter(score => score.0 < goal).sorted_by(score => -score.0)
       above = scores.filter(score => score.0 > goal).sorted_by(score => score.0)
-      expect ways.map(way => (sum_of(way), changes_in(way)))
+      expect ways.map(way => (sum_of(way), cost_in(way)))
         == below.first_items(1) + above.first_items(1)
     }
   }

@@ -2,7 +2,7 @@
 import ./adjustments { is_known }
 import ./commission { Commission, Place, excess, has_total, is_countable, is_exact, line_worth }
 import ./letters { ValueTable, knows_all, worth }
-import ./search { Candidate, Picks, Slot, changes_of, fits, is_as_near, total_of }
+import ./search { Candidate, Picks, Slot, cost_of, fits, is_as_near, total_of }
 
 // There may be billions of exact lines, so only this many are listed.
 pub const max_listed = 100
@@ -23,6 +23,10 @@ pub spec fn is_approved(line: Commission, job: Commission) -> Bool {
         and line.places[at].is_locked == place.is_locked
         and (not place.is_locked or line.places[at].chosen == place.chosen)
     }
+}
+
+spec fn one_if(condition: Bool) -> Int {
+  if condition { 1 } else { 0 }
 }
 
 // The number of places where the line uses another word than the commission does.
@@ -80,7 +84,7 @@ pub fn suggest(job: Commission) -> Suggestions {
   prove every possible: Commission {
     if is_approved(possible, job) and has_total(possible) {
       fits(slots, picks_of(slots, possible.places))
-        and changes_of(picks_of(slots, possible.places)) == changes_from(job, possible)
+        and cost_of(picks_of(slots, possible.places)) == changes_from(job, possible)
         and total_of(picks_of(slots, possible.places))
           == line_worth(possible.values, possible.places)
     }
@@ -99,7 +103,7 @@ pub fn suggest(job: Commission) -> Suggestions {
 
   lines = ways.first_items(max_listed).map(picks => with_picks(job, picks))
   prove ways.size > 0
-  prove every at, line in lines { changes_from(job, line) == changes_of(ways[at]) }
+  prove every at, line in lines { changes_from(job, line) == cost_of(ways[at]) }
   prove every at, line in lines { excess(line, year) == total_of(ways[at]) - goal }
   prove every picks: Picks {
     if fits(slots, picks) {
@@ -120,7 +124,7 @@ fn candidates(values: ValueTable, place: Place) -> Slot {
     is_change = id != place.chosen
     if is_change and place.is_locked { continue }
     value = letters.sum_of(values, word.letters) else continue
-    slot.push(Candidate { id, value, is_change })
+    slot.push(Candidate { id, value, cost: if is_change { 1 } else { 0 } })
   }
 
   slot
@@ -131,7 +135,7 @@ fn with_picks(job: Commission, picks: Picks) -> Commission {
   proved require every at, pick in picks { stands_for(pick, job.values, job.places[at]) }
   claim is_approved(result, job) and is_countable(result.values, result.places)
   claim line_worth(result.values, result.places) == total_of(picks)
-  claim changes_from(job, result) == changes_of(picks)
+  claim changes_from(job, result) == cost_of(picks)
 
   places = List.filled_by(job.places.size, at => Place { ..job.places[at], chosen: picks[at].id })
   Commission { ..job, places }
@@ -152,7 +156,7 @@ spec fn may_use(values: ValueTable, place: Place, id: Int) -> Bool {
 
 spec fn stands_for(candidate: Candidate, values: ValueTable, place: Place) -> Bool {
   may_use(values, place, candidate.id)
-    and candidate.is_change == (candidate.id != place.chosen)
+    and candidate.cost == one_if(candidate.id != place.chosen)
     and candidate.value == worth(values, place.words[candidate.id].letters)
 }
 
@@ -176,8 +180,7 @@ spec fn picks_of(slots: [Slot], places: [Place]) -> [Candidate] {
 }
 
 spec fn pick_of(slot: [Candidate], id: Int) -> Candidate {
-  slot.first_where(candidate => candidate.id == id)
-    else Candidate { id: 0, value: 0, is_change: false }
+  slot.first_where(candidate => candidate.id == id) else Candidate { id: 0, value: 0, cost: 0 }
 }
 
 proof fn totals_agree(values: ValueTable, places: [Place], picks: [Candidate]) {
@@ -192,10 +195,10 @@ proof fn totals_agree(values: ValueTable, places: [Place], picks: [Candidate]) {
 proof fn changes_agree(job: Commission, line: Commission, picks: [Candidate]) {
   require picks.size == job.places.size and picks.size == line.places.size
   require every at, pick in picks {
-    pick.is_change == (line.places[at].chosen != job.places[at].chosen)
+    pick.cost == one_if(line.places[at].chosen != job.places[at].chosen)
   }
 
-  claim changes_from(job, line) == changes_of(picks)
+  claim changes_from(job, line) == cost_of(picks)
 }
 
 // Each line that the calligrapher would accept is one of the combinations that the search covers.
@@ -205,7 +208,7 @@ proof fn is_searched(slots: [Slot], job: Commission, line: Commission) {
     and is_countable(line.values, line.places)
   claim fits(slots, picks_of(slots, line.places))
   claim total_of(picks_of(slots, line.places)) == line_worth(line.values, line.places)
-  claim changes_of(picks_of(slots, line.places)) == changes_from(job, line)
+  claim cost_of(picks_of(slots, line.places)) == changes_from(job, line)
 
   spec picks = picks_of(slots, line.places)
   changes_agree(job, line, picks)
