@@ -171,7 +171,8 @@ pub fn App.find_suggestions(edit self) {
       :no_words => "Enter the wording first."
       :no_year => "Enter the year first."
       :uncountable(at) => "Place {at + 1} can't be counted, since it has an unknown letter."
-      :uncountable_adjustment => "The adjustment can't be counted, since it has an unknown letter."
+      :uncountable_adjustment =>
+        "The locked adjustment can't be counted, since it has an unknown letter."
     }
 
     return

@@ -1,6 +1,7 @@
 // A plain version of the counting and its wording, for other tests to compare with. It calls none
 // of the program's own functions, so that it doesn't share their mistakes.
-import ./commission { Commission, Word }
+import ./adjustments { Adjustment, Adjustments }
+import ./commission { Commission, Place, Word }
 import ./letters { Name }
 
 pub fn words_of(job: Commission) -> List<Word> {
@@ -19,13 +20,19 @@ pub fn letter_total(job: Commission) -> Int? {
 }
 
 // The adjustment in use. A number has no names.
-pub data Stated { is_subtracted: Bool, size: Int?, names: List<Name> }
+pub data Stated { is_subtracted: Bool, size: Int?, names: List<Name>, reason: Text }
 
 pub fn stated(job: Commission) -> Stated? {
   if job.adjustments.row_in_use == 0 { return none }
-  match job.adjustments.entered[job.adjustments.row_in_use - 1].amount {
-    :number(number) => Stated { is_subtracted: number < 0, size: number.abs(), names: [] }
-    :spelled(sign, names) => Stated { is_subtracted: sign is :minus, size: sum(job, names), names }
+  Adjustment { amount, reason } = job.adjustments.entered[job.adjustments.row_in_use - 1]
+  match amount {
+    :number(number) => Stated { is_subtracted: number < 0, size: number.abs(), names: [], reason }
+    :spelled(sign, names) => Stated {
+      is_subtracted: sign is :minus,
+      size: sum(job, names),
+      names,
+      reason,
+    }
   }
 }
 
@@ -52,7 +59,8 @@ fn named(used: Stated) -> Text {
 pub fn shown_adjustment(job: Commission) -> Text {
   used = stated(job) else return "No addition or subtraction"
   spelled = if used.names.is_empty() { "" } else { " ({used.names.join(" ")})" }
-  "Stated {named(used)}{spelled}"
+  reason = if used.reason.is_empty() { "" } else { ": {used.reason}" }
+  "Stated {named(used)}{spelled}{reason}"
 }
 
 pub fn shown_verdict(job: Commission) -> Text {
@@ -64,4 +72,26 @@ pub fn shown_verdict(job: Commission) -> Text {
   side = if gap < 0 { "short" } else { "over" }
   ending = stated(job).map(used => ", with a stated {named(used)}") else ""
   if gap == 0 { "Exact{ending}" } else { "Not exact: {gap.abs()} {side}{ending}" }
+}
+
+// Every line that the calligrapher would accept.
+pub fn approved_lines(job: Commission) -> List<Commission> {
+  var wordings: List<List<Place>> = [[]]
+  for place in job.places {
+    choices = List
+      .filled_by(place.words.size, chosen => Place { ..place, chosen })
+      .filter(choice => not place.is_locked or choice == place)
+    wordings = wordings.flat_map(places => choices.map(choice => places + [choice]))
+  }
+
+  own = job.adjustments
+  List
+    .filled_by(own.entered.size + 1, row_in_use => Adjustments { ..own, row_in_use })
+    .filter(choice => not own.is_locked or choice == own)
+    .flat_map(choice => wordings.map(places => Commission { ..job, places, adjustments: choice }))
+}
+
+pub fn changes(job: Commission, line: Commission) -> Int {
+  words = List.filled_by(job.places.size, at => at).count(at => line.places[at] != job.places[at])
+  if line.adjustments == job.adjustments { words } else { words + 1 }
 }

@@ -1,5 +1,5 @@
-// Finds lines that make the year from the calligrapher's own alternatives.
-import ./adjustments { is_known }
+// Finds lines that make the year from the calligrapher's own alternatives and adjustments.
+import ./adjustments { Adjustments, effect, is_known }
 import ./commission { Commission, Place, excess, has_total, is_countable, is_exact, line_worth }
 import ./letters { ValueTable, knows_all, worth }
 import ./search { Candidate, Picks, Slot, cost_of, fits, is_as_near, total_of }
@@ -7,31 +7,58 @@ import ./search { Candidate, Picks, Slot, cost_of, fits, is_as_near, total_of }
 // There may be billions of exact lines, so only this many are listed.
 pub const max_listed = 100
 
-// Each line is the commission with other words chosen. If none is exact, they're the nearest
-// misses. `left_out` counts the words that weren't tried because they have an unknown letter.
-pub data Suggestions { lines: List<Commission>, has_more: Bool, left_out: Size }
+// Each line is the commission with other words or another adjustment chosen. If none is exact,
+// they're the nearest misses.
+pub data Suggestions { lines: List<Commission>, has_more: Bool, left_out: LeftOut }
+
+// How many of each weren't tried because they have an unknown letter.
+pub data LeftOut { words: Size, adjustments: Size }
 
 // `uncountable` is a place where every word that may be used has an unknown letter.
 pub type Obstacle = no_words | no_year | uncountable(place: Size) | uncountable_adjustment
 
-// The line differs from the commission only in which of its own words each unlocked place uses.
+// The line differs from the commission only in which of its own words each unlocked place uses, and
+// in which row of its own adjustments is in use, unless that's locked.
 pub spec fn is_approved(line: Commission, job: Commission) -> Bool {
-  identical(line, Commission { ..job, places: line.places })
-    and line.places.size == job.places.size
-    and every at, place in job.places {
-      line.places[at].words == place.words
-        and line.places[at].is_locked == place.is_locked
-        and (not place.is_locked or line.places[at].chosen == place.chosen)
-    }
+  identical(line, Commission { ..job, places: line.places, adjustments: line.adjustments })
+    and line.adjustments.entered == job.adjustments.entered
+    and line.adjustments.is_locked == job.adjustments.is_locked
+    and (not job.adjustments.is_locked or line.adjustments.row_in_use == job.adjustments.row_in_use)
+    and has_approved_words(line.places, job)
+}
+
+spec fn has_approved_words(places: [Place], job: Commission) -> Bool {
+  places.size == job.places.size and every at, place in job.places {
+    places[at].words == place.words
+      and places[at].is_locked == place.is_locked
+      and (not place.is_locked or places[at].chosen == place.chosen)
+  }
 }
 
 spec fn one_if(condition: Bool) -> Int {
   if condition { 1 } else { 0 }
 }
 
-// The number of places where the line uses another word than the commission does.
+// The number of places that use another word than they do in the commission.
+spec fn words_changed(job: Commission, places: [Place]) -> Int {
+  range_list(0, job.places.size).count(at => places.get(at)?.chosen != job.places[at].chosen)
+}
+
+// Using another row of the adjustments counts as one change.
 pub spec fn changes_from(job: Commission, line: Commission) -> Int {
-  range_list(0, job.places.size).count(at => line.places.get(at)?.chosen != job.places[at].chosen)
+  words_changed(job, line.places)
+    + one_if(line.adjustments.row_in_use != job.adjustments.row_in_use)
+}
+
+spec fn is_adjusted(line: Commission) -> Bool { line.adjustments.row_in_use > 0 }
+
+// A line with no adjustment is the most prized, and after that, one that changes less.
+pub spec fn is_as_prized(line: Commission, other: Commission, job: Commission) -> Bool {
+  if is_adjusted(line) == is_adjusted(other) {
+    changes_from(job, line) <= changes_from(job, other)
+  } else {
+    is_adjusted(other)
+  }
 }
 
 pub fn suggest(job: Commission) -> Suggestions {
@@ -42,12 +69,13 @@ pub fn suggest(job: Commission) -> Suggestions {
       and every id in 0..place.words.size { not may_use(job.values, place, id) }
   }
 
-  claim if fails Obstacle.uncountable_adjustment { not is_known(job.values, job.amount()) }
+  claim if fails Obstacle.uncountable_adjustment {
+    job.adjustments.is_locked and not is_known(job.values, job.amount())
+  }
 
   claim if succeeds {
-    result.lines.size > 0 and every line in result.lines {
-      is_approved(line, job) and is_countable(line.values, line.places)
-    }
+    result.lines.size > 0
+      and every line in result.lines { is_approved(line, job) and has_total(line) }
   }
 
   // If any approved line is exact, there are suggestions, and all of them are exact.
@@ -57,13 +85,13 @@ pub fn suggest(job: Commission) -> Suggestions {
     }
   }
 
-  // No exact line changes fewer words than the first, and the others follow in order.
+  // No exact line is more prized than the first, and the others follow in order.
   claim every possible: Commission {
     if is_approved(possible, job) and is_exact(possible) {
       succeeds
-        and changes_from(job, result.lines[0]) <= changes_from(job, possible)
+        and is_as_prized(result.lines[0], possible, job)
         and every at in 1..result.lines.size {
-          changes_from(job, result.lines[at - 1]) <= changes_from(job, result.lines[at])
+          is_as_prized(result.lines[at - 1], result.lines[at], job)
         }
     }
   }
@@ -79,41 +107,53 @@ pub fn suggest(job: Commission) -> Suggestions {
 
   if job.places.is_empty() { fail Obstacle.no_words }
   year = job.year else fail Obstacle.no_year
-  slots = job.places.map(place => candidates(job.values, place))
-  prove are_slots_of(slots, job)
-  prove every possible: Commission {
-    if is_approved(possible, job) and has_total(possible) {
-      fits(slots, picks_of(slots, possible.places))
-        and cost_of(picks_of(slots, possible.places)) == changes_from(job, possible)
-        and total_of(picks_of(slots, possible.places))
-          == line_worth(possible.values, possible.places)
-    }
-  } by {
-    is_searched(slots, job, possible)
-  }
+  word_slots = job.places.map(place => candidates(job.values, place))
+  if word_slots.find_where(slot => slot.is_empty()) is some(at) { fail Obstacle.uncountable(at) }
 
-  if slots.find_where(slot => slot.is_empty()) is some(at) { fail Obstacle.uncountable(at) }
+  // The search takes no negative values, so each row and the goal are measured from the lowest row.
+  rows = usable_rows(job)
+  lowest = rows.map(usable => usable.added).min() else fail Obstacle.uncountable_adjustment
+  goal = year - lowest
 
-  prove fits(slots, slots.map(slot => slot.first() else pick_of(slot, 0)))
-  added = adjustments.effect_of(job.values, job.amount()) else fail Obstacle.uncountable_adjustment
-  goal = year - added
+  // The rows are the first slot, so the words' sums are worked out once for all of them.
+  slots = [row_candidates(job, rows, lowest)] + word_slots
   ways = match search.find(slots, goal, max_listed + 1) {
     :exact(found) | :nearest(found) => found
   }
 
-  lines = ways.first_items(max_listed).map(picks => with_picks(job, picks))
-  prove ways.size > 0
-  prove every at, line in lines { changes_from(job, line) == cost_of(ways[at]) }
-  prove every at, line in lines { excess(line, year) == total_of(ways[at]) - goal }
-  prove every picks: Picks {
-    if fits(slots, picks) {
-      any line in lines { is_as_near(excess(line, year), total_of(picks) - goal, 0) }
-    }
-  } by {
-    lists_nearest(lines, ways, year, goal, total_of(picks))
+  lines = ways.first_items(max_listed).map(picks => with_picks(job, picks[0].id, picks[1..]))
+  Suggestions { lines, has_more: ways.size > max_listed, left_out: count_left_out(job) }
+}
+
+// A row of the adjustments that the search may use, and what it adds to a total.
+data UsableRow { row: Size, added: Int }
+
+fn usable_rows(job: Commission) -> List<UsableRow> {
+  list = job.adjustments
+  var rows = List<UsableRow>()
+  for row in 0..list.row_count() {
+    if list.is_locked and row != list.row_in_use { continue }
+    added = adjustments.effect_of(job.values, list.at_row(row)?.amount) else continue
+    rows.push(UsableRow { row, added })
   }
 
-  Suggestions { lines, has_more: ways.size > max_listed, left_out: count_left_out(job) }
+  rows
+}
+
+fn row_candidates(job: Commission, rows: [UsableRow], lowest: Int) -> Slot {
+  rows.map(usable => Candidate {
+    id: usable.row,
+    value: usable.added - lowest,
+    cost: row_cost(job, usable.row),
+  })
+}
+
+// A change costs 1. Having an adjustment costs more than changing every word and the row, so lines
+// that have none come first.
+fn row_cost(job: Commission, row: Size) -> Size {
+  for_change = if row == job.adjustments.row_in_use { 0 } else { 1 }
+  for_adjustment = if row == 0 { 0 } else { job.places.size + 2 }
+  for_change + for_adjustment
 }
 
 fn candidates(values: ValueTable, place: Place) -> Slot {
@@ -130,23 +170,33 @@ fn candidates(values: ValueTable, place: Place) -> Slot {
   slot
 }
 
-fn with_picks(job: Commission, picks: Picks) -> Commission {
-  proved require picks.size == job.places.size
+fn with_picks(job: Commission, row: Size, picks: [Candidate]) -> Commission {
+  proved require may_use_row(job, row) and picks.size == job.places.size
   proved require every at, pick in picks { stands_for(pick, job.values, job.places[at]) }
   claim is_approved(result, job) and is_countable(result.values, result.places)
   claim line_worth(result.values, result.places) == total_of(picks)
-  claim changes_from(job, result) == cost_of(picks)
+  claim words_changed(job, result.places) == cost_of(picks) and result.adjustments.row_in_use == row
 
   places = List.filled_by(job.places.size, at => Place { ..job.places[at], chosen: picks[at].id })
-  Commission { ..job, places }
+  Commission { ..job, places, adjustments: Adjustments { ..job.adjustments, row_in_use: row } }
 }
 
-fn count_left_out(job: Commission) -> Size {
+fn count_left_out(job: Commission) -> LeftOut {
   open_words = job.places.filter(place => not place.is_locked).flat_map(place => place.words)
-  open_words.count(word => letters.sum_of(job.values, word.letters) is none)
+  unknown = job.adjustments.entered.count(listed => listed.amount.magnitude(job.values) is none)
+  LeftOut {
+    words: open_words.count(word => letters.sum_of(job.values, word.letters) is none),
+    adjustments: if job.adjustments.is_locked { 0 } else { unknown },
+  }
 }
 
 // The rest of this file is for the proofs.
+
+spec fn may_use_row(job: Commission, row: Size) -> Bool {
+  row <= job.adjustments.entered.size
+    and (not job.adjustments.is_locked or row == job.adjustments.row_in_use)
+    and is_known(job.values, job.adjustments.at_row(row)?.amount)
+}
 
 spec fn may_use(values: ValueTable, place: Place, id: Int) -> Bool {
   0 <= id < place.words.size
@@ -198,7 +248,7 @@ proof fn changes_agree(job: Commission, line: Commission, picks: [Candidate]) {
     pick.cost == one_if(line.places[at].chosen != job.places[at].chosen)
   }
 
-  claim changes_from(job, line) == cost_of(picks)
+  claim words_changed(job, line.places) == cost_of(picks)
 }
 
 // Each line that the calligrapher would accept is one of the combinations that the search covers.
@@ -208,7 +258,7 @@ proof fn is_searched(slots: [Slot], job: Commission, line: Commission) {
     and is_countable(line.values, line.places)
   claim fits(slots, picks_of(slots, line.places))
   claim total_of(picks_of(slots, line.places)) == line_worth(line.values, line.places)
-  claim cost_of(picks_of(slots, line.places)) == changes_from(job, line)
+  claim cost_of(picks_of(slots, line.places)) == words_changed(job, line.places)
 
   spec picks = picks_of(slots, line.places)
   changes_agree(job, line, picks)

@@ -20,21 +20,24 @@ test "a locked word stays, even if that's why nothing is exact" {
     == [:short(1)]
 }
 
-test "the stated adjustment is counted, and kept" {
-  var job = commission_of(10, ["ye / ze / ye cim"])
-  job = stating(job, :number(3))
+fn locking(job: Commission) -> Commission {
+  Commission { ..job, adjustments: Adjustments { ..job.adjustments, is_locked: true } }
+}
+
+test "a locked adjustment is counted, and kept" {
+  var job = locking(stating(commission_of(10, ["ye / ze / ye cim"]), :number(3)))
   expect wordings(job) == ["ze"] and suggest(job).lines[0].adjustments == job.adjustments
-  job = stating(job, :number(-3))
+  job = locking(stating(job, :number(-3)))
   expect wordings(job) == ["ye-cim"]
 }
 
 test "a word with an unknown letter is left out, and can be replaced" {
   job = commission_of(3, ["cim hemze / elif be / hemze cim"])
-  expect wordings(job) == ["elif-be"] and suggest(job).left_out == 2
+  expect wordings(job) == ["elif-be"] and suggest(job).left_out.words == 2
 }
 
 test "a locked place's alternatives don't count as left out" {
-  expect suggest(commission_of(3, ["!elif / hemze", "be / hemze"])).left_out == 1
+  expect suggest(commission_of(3, ["!elif / hemze", "be / hemze"])).left_out.words == 1
 }
 
 test "it says what stops a search" {
@@ -43,7 +46,7 @@ test "it says what stops a search" {
   expect suggest(commission_of(3, ["cim", "hemze"])) fails Obstacle.uncountable(1)
   expect suggest(commission_of(3, ["!hemze / cim"])) fails Obstacle.uncountable(0)
   expect suggest(
-    stating(commission_of(3, ["cim"]), plus("hemze"))
+    locking(stating(commission_of(3, ["cim"]), plus("hemze")))
   ) fails Obstacle.uncountable_adjustment
 }
 
@@ -53,4 +56,11 @@ test "it says whether there are more lines than it lists" {
   expect all.lines.size == 100 and not all.has_more
   cut = suggest(commission_of(4, [ten_ways, "{ten_ways}/pe"]))
   expect cut.lines.size == 100 and cut.has_more
+}
+
+test "lines with no adjustment fill the list first, however much they change" {
+  place = "elif / {List.filled(10, "be").join("/")}"
+  found = suggest(stating(commission_of(4, [place, place]), :number(2)))
+  expect found.lines.size == 100 and found.has_more
+  expect found.lines.all(line => line.amount() is none)
 }

@@ -4,7 +4,7 @@ part of view
 fn suggestion_list(edit app: App, found: Suggestions) {
   lines = found.lines
   ui.panel("Suggestions", height: :fill, () => {
-    ui.text(summary(found))
+    ui.text(summary(app.job, found))
     ui.separator()
     app.suggestion_row = ui.list("suggestions", lines.size, app.suggestion_row, row => {
       suggestion(app.job, lines[row])
@@ -15,18 +15,24 @@ fn suggestion_list(edit app: App, found: Suggestions) {
   if ui.is_pressed(:escape, help: "back") { app.page = :worksheet }
 }
 
-fn summary(found: Suggestions) -> Text {
+fn summary(job: Commission, found: Suggestions) -> Text {
   count = found.lines.count(line => line.verdict() is :exact)
   var text = if count == 0 {
     "No choice of your words makes the year. The nearest are below."
+  } else if found.has_more and job.adjustments.entered.size > 0 {
+    "More than {count} lines make the year. Here are the first {count}."
   } else if found.has_more {
     "More than {count} lines make the year. Here are {count} that change least."
   } else {
     "{count.with_noun("line makes", "lines make")} the year."
   }
 
-  if found.left_out > 0 {
-    text.add(" Left out: {found.left_out.with_noun("word", "words")} with an unknown letter.")
+  (words, rows) = (found.left_out.words, found.left_out.adjustments)
+  var left_out = List<Text>()
+  if words > 0 { left_out.push(words.with_noun("word", "words")) }
+  if rows > 0 { left_out.push(rows.with_noun("adjustment", "adjustments")) }
+  if left_out.size > 0 {
+    text.add(" Left out: {left_out.join(" and ")} with an unknown letter.")
   }
 
   text
@@ -35,18 +41,25 @@ fn summary(found: Suggestions) -> Text {
 fn suggestion(job: Commission, line: Commission) {
   changed = List.filled_by(line.places.size, at => line.places[at].chosen != job.places[at].chosen)
   ui.styled_text(marked_words(line, changed))
+  is_other_row = line.adjustments.row_in_use != job.adjustments.row_in_use
+  if job.adjustments.entered.size > 0 {
+    ui.column(padding: (2, 0), () => ui.text(phrases.adjustment(line), style: marked(is_other_row)))
+  }
+
+  changes = (changed + [is_other_row]).count(is_changed => is_changed)
   ui.row(gap: 2, padding: (2, 0), () => {
-    ui.label(changed.count(is_changed => is_changed).with_noun("change", "changes"), style: muted)
+    ui.label(changes.with_noun("change", "changes"), style: muted)
     ui.column(width: :fill, () => total_and_verdict(line))
   })
 }
+
+fn marked(is_changed: Bool) -> Style { Style { bold: is_changed, underline: is_changed } }
 
 fn marked_words(line: Commission, changed: [Bool]) -> List<tui.Run> {
   var runs = List<tui.Run>()
   for at, place in line.places {
     if at > 0 { runs.push(tui.Run { text: " " }) }
-    style = Style { bold: changed[at], underline: changed[at] }
-    runs.push(tui.Run { text: phrases.distinct_title(place), style })
+    runs.push(tui.Run { text: phrases.distinct_title(place), style: marked(changed[at]) })
   }
 
   runs

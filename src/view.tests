@@ -193,7 +193,8 @@ test "a near miss isn't called exact, until its gap is stated" {
   desk.press(escape)
   expect desk.line() == "elif"
   desk.press("++3\r\rf")
-  expect desk.selected() == "ye 1 change Total 10 + 3 = 13 Exact, with a stated addition of 3"
+  expect desk.selected()
+    == "ye Stated addition of 3 1 change Total 10 + 3 = 13 Exact, with a stated addition of 3"
 }
 
 test "f says why it can't search" {
@@ -258,19 +259,6 @@ const any_keys: List<Text> = [
 
 fn locked_in(job: Commission) -> List<Word> {
   job.places.filter(place => place.is_locked).map(place => place.words[place.chosen])
-}
-
-// Every line that the calligrapher would accept.
-fn approved_lines(job: Commission) -> List<List<Place>> {
-  var lines: List<List<Place>> = [[]]
-  for place in job.places {
-    choices = List
-      .filled_by(place.words.size, chosen => Place { ..place, chosen })
-      .filter(choice => not place.is_locked or choice == place)
-    lines = lines.flat_map(line => choices.map(choice => line + [choice]))
-  }
-
-  lines
 }
 
 fn spot_of_row(job: Commission, row: Size) -> Spot? {
@@ -388,9 +376,8 @@ fn check_change(before: App, key: Str, after: App) {
       == Commission { ..before.job, adjustments: after_list_key(list, before.adjustment_row, key) }
     expect after.form?.purpose == form_for_list_key(list, before.adjustment_row, key)
   } else if before.page is :suggestions(found) and key == "\r" {
-    expect after.job
-      == Commission { ..before.job, places: found.lines[before.suggestion_row].places }
-    expect approved_lines(before.job).has(after.job.places)
+    expect after.job == found.lines[before.suggestion_row]
+    expect model.approved_lines(before.job).has(after.job)
   } else if before.page is :values and key == "x" {
     expect after.job == Commission { ..before.job, values: after.job.values }
   } else {
@@ -404,7 +391,7 @@ fn expected_total(job: Commission) -> Text {
 
 fn Desk.check_suggestions(edit self, found: Suggestions) {
   job = copy @app.job
-  count = approved_lines(job).count(places => model.is_exact(Commission { ..job, places }))
+  count = model.approved_lines(job).count(line => model.is_exact(line))
   expect @shows("Exact") == (count > 0)
   expect @shows(match count {
     0 => "│No choice of your words makes the year."
@@ -414,10 +401,9 @@ fn Desk.check_suggestions(edit self, found: Suggestions) {
   })
 
   line = found.lines[@app.suggestion_row]
-  changes = List.filled_by(job.places.size, at => at).count(at => line.places[at] != job.places[at])
-  expect @selected() == squeezed(
-    "{phrases.line(line)} {changes.with_noun("change", "changes")} {expected_total(line)}"
-  )
+  changes = model.changes(job, line).with_noun("change", "changes")
+  stated = if job.adjustments.entered.is_empty() { "" } else { model.shown_adjustment(line) }
+  expect @selected() == squeezed("{phrases.line(line)} {stated} {changes} {expected_total(line)}")
 }
 
 fn Desk.check_screen(edit self) {
