@@ -1,3 +1,5 @@
+import ./adjustments { Adjustment, Sign }
+import ./model
 import ./samples { commission_of, plus, stating }
 
 fn wordings(job: Commission) -> List<Text> {
@@ -63,4 +65,69 @@ test "lines with no adjustment fill the list first, however much they change" {
   found = suggest(stating(commission_of(4, [place, place]), :number(2)))
   expect found.lines.size == 100 and found.has_more
   expect found.lines.all(line => line.amount() is none)
+}
+
+// These are few and small, so that lines often tie. The table lacks x, and hemze is worth 0.
+type Letter = elif | be | cim | he | hemze | x
+type DrawnPlace = List<Letter> where 1 <= it.size <= 4
+type DrawnLine = List<(DrawnPlace, u8, Bool)> where 1 <= it.size <= 3
+type SmallNumber = adjustments.Number where -4 <= it <= 4
+type DrawnRow = number(SmallNumber) | spelled(Sign, Letter)
+type DrawnRows = List<DrawnRow> where it.size <= 4
+
+fn drawn_commission(line: DrawnLine, rows: DrawnRows, row: u8) -> Commission {
+  places = line.map(((words, choice, is_locked)) => Place {
+    words: words.map(letter => samples.word(letter.name)),
+    chosen: choice % words.size,
+    is_locked,
+  })
+
+  entered = rows.map(drawn => match drawn {
+    :number(number) => Adjustment { amount: :number(number) }
+    :spelled(sign, letter) => Adjustment { amount: :spelled(sign, [letters.Name(letter.name)]) }
+  })
+
+  var values = letters.customary_table()
+  values["hemze"] = 0
+  Commission {
+    values,
+    places,
+    adjustments: Adjustments { entered, row_in_use: row % (rows.size + 1) },
+  }
+}
+
+// A line's total, and then what she prizes it by.
+fn score(job: Commission, line: Commission) -> (Int, Bool, Int) {
+  total = model.total(line) else panic("the line has no total")
+  (total, model.stated(line) is not none, model.changes(job, line))
+}
+
+fn check_search(job: Commission, year: Int) {
+  all = model.approved_lines(job).filter(line => model.total(line) is not none)
+  if all.is_empty() {
+    expect suggest(job) fails _
+    return
+  }
+
+  lines = suggest(job).lines
+  expect lines.all(line => all.has(line) and lines.count(other => other == line) == 1)
+
+  scores = all.map(line => score(job, line)).sorted()
+  exact = scores.filter(scored => scored.0 == year)
+  below = scores.filter(scored => scored.0 < year).sorted_by(scored => -scored.0)
+  above = scores.filter(scored => scored.0 > year)
+  best = if exact.is_empty() { below.first_items(1) + above.first_items(1) } else { exact }
+  expect lines.map(line => score(job, line)) == best.first_items(100)
+}
+
+test "it agrees with trying every row with every choice of words" (
+  line: DrawnLine,
+  rows: DrawnRows,
+  row: u8,
+) {
+  for year in 1..=12 {
+    job = Commission { ..drawn_commission(line, rows, row), year }
+    check_search(job, year)
+    check_search(locking(job), year)
+  }
 }

@@ -770,3 +770,92 @@ test "with the first row locked, + can't state an adjustment, but n can list one
   desk.press("+")
   expect desk.shows("The adjustment is locked.") and desk.app.form is none
 }
+
+// Presses f, and returns what each suggestion shows. It leaves the last one selected.
+fn Desk.find(edit self) -> List<Text> {
+  @press(escape)
+  @press("f")
+  :suggestions(found) = copy @app.page else return []
+  var shown = List<Text>()
+  for _ in found.lines {
+    shown.push(@selected())
+    @press(down)
+  }
+
+  shown
+}
+
+const with_ah = "Stated addition of 6 (elif he): âh"
+const exact_with_six = "Total 857 + 6 = 863 Exact, with a stated addition of 6"
+
+test "Enter takes a suggestion's words and adjustment, as one step to undo" {
+  var desk = Desk(with_three_adjustments(863))
+  expect desk.find() == ["beldetün tayyibetün {with_ah} 2 changes {exact_with_six}"]
+  desk.press("\r")
+  expect desk.shows("Wording") and desk.shows(with_ah) and desk.shows(exact_with_six)
+  desk.press("u")
+  expect desk.app.job == with_three_adjustments(863)
+}
+
+test "a line with no adjustment is listed first, unless the adjustment is locked" {
+  var desk = Desk(with_three_adjustments(857))
+  desk.press("+-69\r\r")
+  [first, second] = desk.find() else panic("there are two lines")
+  expect first == "beldetün tayyibetün No addition or subtraction 2 changes Total 857 Exact"
+  expect second.starts_with(
+    "şehr tayyibetün Stated subtraction of 69 0 changes Total 926 - 69 = 857"
+  )
+  desk.press(escape)
+  desk.press("tl")
+  expect desk.find() == [second]
+}
+
+test "the nearest lines are taken over all rows, and two rows are never combined" {
+  (year, keys, short, over) = each(
+    (860, "", "Total 857 Not exact: 3 short", "Total 857 + 6 = 863 Not exact: 3 over"),
+    (900, "", "Total 857 + 6 = 863 Not exact: 37 short", "Total 926 - 20 = 906 Not exact: 6 over"),
+    (900, "tl", "Total 857 Not exact: 43 short", "Total 926 Not exact: 26 over"),
+  )
+  var desk = Desk(with_three_adjustments(year))
+  desk.press(keys)
+  expect desk.find() is [below, above] and below.contains(short) and above.contains(over)
+}
+
+test "an adjustment with an unknown letter is left out, and stops the search if it's locked" {
+  var desk = Desk(with_three_adjustments(863))
+  lines = desk.find()
+  desk.press(escape)
+  desk.press("tn+hemze vav\r\r")
+  expect desk.selected() == "○ +? hemze ? + vav 6"
+  expect desk.find() == lines and desk.shows("Left out: 1 adjustment with an unknown letter.")
+
+  desk.press(escape)
+  desk.press("t\r")
+  expect desk.shows("Total 926 + ? = ? No total, since the table has no value for hemze")
+  expect desk.find() == lines
+  desk.press(escape)
+  desk.press("tl")
+  expect desk.find().is_empty() and desk.shows("The locked adjustment can't be counted")
+
+  desk.press("vn\r0\r")
+  expect desk.shows("Total 926 + 6 = 932")
+  expect desk.find()
+    == ["beldetün tayyibetün Stated addition of 6 (hemze vav) 1 change {exact_with_six}"]
+}
+
+test "f counts the words and the adjustments that it left out, but none that a lock kept out" {
+  var desk = Desk(commission_of(2, ["be / hemze"]))
+  desk.press("tn+x\r\rn-x\r\r")
+  expect desk.find().size == 1 and desk.shows("Left out: 1 word and 2 adjustments with an unknown")
+  desk.press(escape)
+  desk.press("tl")
+  expect desk.find().size == 1 and desk.shows("Left out: 1 word with an unknown letter.")
+}
+
+test "suggestions tell apart adjustments of the same worth and reason" {
+  var desk = Desk(with_three_adjustments(863))
+  desk.press("tn+vav\râh\rn+6\râh\rn-elif he\râh\r")
+  stated: List<Text> = [with_ah, "Stated addition of 6 (vav): âh", "Stated addition of 6: âh"]
+  expect desk.find()
+    == stated.map(named => "beldetün tayyibetün {named} 2 changes {exact_with_six}")
+}
