@@ -31,8 +31,10 @@ fn adjustment_item(job: Commission, row: Size) {
     if listed is some(Adjustment { amount, reason }) {
       worth = phrases.number(amount.magnitude(job.values))
       ui.text("{amount.sign().symbol}{worth}", style: style, width: :fixed(7))
-      ui.text(phrases.spelling(job.values, amount.names()), style: style, width: :fill)
-      ui.text(reason, style: style, width: :fill)
+      ui.row(gap: 3, () => {
+        ui.text(phrases.spelling(job.values, amount.names()), style: style, width: :fill)
+        ui.text(reason, style: style, width: :fill)
+      })
     } else {
       ui.text(phrases.no_adjustment, style: style, width: :fill)
     }

@@ -35,7 +35,7 @@ fn worksheet(edit app: App) {
   if is_typed('f', "find") { app.find_suggestions() }
   if is_typed('y', "year, client") { app.open_form(:year_and_client) }
   if is_typed('+', "adjustment") { app.state_adjustment() }
-  if is_typed('t', "adjustments") { app.page = :adjustments }
+  if is_typed('t', "adjustment list") { app.page = :adjustments }
   if is_typed('p', "proof sheet") { app.wants_sheet = true }
   if is_typed('v', "values") { app.page = :values }
 }
