@@ -9,7 +9,7 @@ import ./commission { Commission }
 import ./main
 import ./phrases
 import ./proof_sheet
-import ./samples { commission_of }
+import ./samples { commission_of, with_three_adjustments }
 
 fn screen(window: HostProcess) -> Text {
   var pane = tui.Pane.new(80, 24, 0)
@@ -186,8 +186,8 @@ table Edit     | keys: Str {
   year_857     | "y\x15857\r\r"
   year_858     | "y\x15858\r\r"
   client       | "y\r\x15Ayşe\r"
-  amount       | "+\x15+1\r\r"
-  reason       | "+\r\x15elif\r"
+  amount       | "+\x15+1\r\r\x1b"
+  reason       | "+\r\x15elif\r\x1b"
   reading      | "e\r!\r"
   alternative  | "adal elif re\r\r\x1b"
   use_first    | "\x1b[H\r"
@@ -196,6 +196,9 @@ table Edit     | keys: Str {
   value        | "v\x1b[H\x1b[Be\r\x153\r\x1b"
   unused_value | "v\x1b[He\r\x159\r\x1b"
   suggestion   | "f\r"
+  spelled      | "+\x15-be elif\r\r\x1b"
+  listed       | "tn+he\r\r\x1b\x1b"
+  use_last_row | "t\x1b[F\r\x1b"
 }
 
 type Tampering = nothing | deleted | emptied | not_text | added_to
@@ -278,5 +281,57 @@ test "a saved commission keeps its repeats, and either can be edited and left as
     press(window, "f", "2 lines make the year.")
     quit(window)
     expect saved_job() == job
+  })
+}
+
+fn open_with_three_adjustments(year: commission.Year) -> HostProcess {
+  scenarios.write_file("job/commission.json", json.encode(with_three_adjustments(year)))
+  open_window()
+}
+
+test "the sheet follows the letters of the adjustment in use, and no other row" with scenarios {
+  scenarios.run(main.main, autostart: false, () => {
+    window = open_with_three_adjustments(863)
+    press(window, "f\rp", "Saved the proof sheet")
+    sheet = read_file(sheet_file) else panic("there's no sheet")
+    expect sheet.contains("(added)     elif        1\n            he          5           6\n")
+    expect sheet.contains("Letters     857\n") and sheet.contains("Total       857 + 6 = 863\n")
+    expect not sheet.contains("üçler") and not sheet.contains("dîv")
+
+    expect not warns_after(window, "t{down}{down}e\x7f7\r\r") and screen(window).contains("○ -7")
+    settle(window, escape)
+    expect warns_after(window, "v{down.repeat(4)}e\r\x157\r")
+    expect screen(window).contains("857 + 8 = 865") and screen(window).contains(": 2 over")
+    press(window, "x", "No total, since the table has no value for he")
+  })
+}
+
+test "an adjustment's lock outlasts quitting" with scenarios {
+  scenarios.run(main.main, autostart: false, () => {
+    first = open_with_three_adjustments(857)
+    press(first, "+-69\r\rtl", "locked")
+    quit(first)
+
+    second = open_window()
+    press(second, "f", "1 line makes the year.")
+    expect screen(second).contains("0 changes  Total 926 - 69 = 857")
+  })
+}
+
+// README.md's example with the year 858 and +1, as it was saved before there was a list.
+const older_folder = embed "older/"
+
+test "an older commission has its adjustment listed and in use, and its sheet is up to date"
+    with scenarios {
+  scenarios.run(main.main, autostart: false, () => {
+    for (name, contents) in older_folder { scenarios.write_file("job/{name}", contents) }
+    window = open_window()
+    expect not warns_after(window, "t") and not screen(window).contains("locked")
+    expect screen(window).contains("Exact, with a stated addition of 1")
+    expect screen(window).contains("● +1") and screen(window).count("○") == 1
+
+    settle(window, escape)
+    press(window, "+\x15\r\rt", "● No addition or subtraction")
+    expect not screen(window).contains("○")
   })
 }

@@ -73,7 +73,7 @@ fn check_pipe_as_sheet() {
 }
 
 // The search's work grows with the year less the adjustment, so both are at their limits.
-fn check_largest_goal() {
+fn save_largest_commission() {
   var rng = random.new(1)
   values = List.filled_by(700, value => "\"v{value}\": {value}").join(",")
   places = List.filled_by(60, _ => {
@@ -89,9 +89,31 @@ fn check_largest_goal() {
       "values": \{{values}}, "places": [{places.join(",")}]}
       """,
   )
-  sheet = sheet_after([("f", "More than 100 lines"), ("\rp", "Saved the proof sheet")])
+}
+
+fn check_largest_goal() {
+  save_largest_commission()
+  sheet = sheet_after([
+    ("tl", "locked"),
+    ("\x1b", "Wording"),
+    ("f", "More than 100 lines"),
+    ("\rp", "Saved the proof sheet"),
+  ])
   if not sheet.contains("19998 - 9999 = 9999") { panic("the sheet is wrong: {sheet}") }
   play([("x", outdated)])
+}
+
+// A spelled subtraction may be larger still.
+fn check_forty_adjustments() {
+  save_largest_commission()
+  numbers = List.filled_by(38, at => "n+{at + 1}\r\r").join("")
+  sheet = sheet_after([
+    ("t{numbers}n-{"v699 ".repeat(20)}\r\r", "-13980"),
+    ("\x1b", "Wording"),
+    ("f", "Here are the first 100."),
+    ("\rp", "Saved the proof sheet"),
+  ])
+  if not sheet.ends_with("Result      Exact\n") { panic("the sheet is wrong: {sheet}") }
 }
 
 fn main() {
@@ -99,4 +121,5 @@ fn main() {
   check_pipe_as_sheet()
   io.remove_tree("job")
   check_largest_goal()
+  check_forty_adjustments()
 }
