@@ -166,14 +166,6 @@ pub fn Commission.unknown_letters(self) -> List<Name> {
           or any place in @places { place.words[place.chosen].letters.has(name) }))
   }
 
-  var unknown = Set<Name>()
-  for place in @places {
-    unknown.extend(place.word().letters.filter(name => not @values.has(name)))
-  }
-
-  if @amount() is some(:spelled(_, names)) {
-    unknown.extend(names.filter(name => not @values.has(name)))
-  }
-
-  unknown.keys()
+  names = @places.flat_map(place => place.word().letters) + (@amount()?.names() else [])
+  Set.of(names.filter(name => not @values.has(name))).keys()
 }

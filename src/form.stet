@@ -155,6 +155,14 @@ fn parse_amount(field: Str) -> Amount? {
 
 // As with a word's letters, the amount is only read if she has changed it.
 pub fn Form.typed_adjustment(self) -> Adjustment? {
+  claim if @original_amount is some(amount) and @first == as_typed(amount) {
+    succeeds and result?.amount == amount
+  } else if parse_amount(@first) returns typed {
+    succeeds and result?.amount == typed
+  } else {
+    fails
+  }
+
   reason = unicode.trim(@second)
   if @original_amount is some(amount) and @first == as_typed(amount) {
     return Adjustment { amount, reason }

@@ -59,6 +59,8 @@ pub fn adjustment(job: Commission) -> Text {
     result.starts_with("Stated {kind_and_size(job.values, stated.amount)}")
   }
 
+  claim if job.amount() is some(:spelled(_, names)) { result.contains("({listed(names)})") }
+
   stated = job.adjustments.in_use() else return no_adjustment
   spelled = if stated.amount is :spelled(_, names) { " ({listed(names)})" } else { "" }
   reason = if stated.reason.is_empty() { "" } else { ": {stated.reason}" }

@@ -1,5 +1,5 @@
 // Finds lines that make the year from the calligrapher's own alternatives and adjustments.
-import ./adjustments { Adjustments, effect, is_known }
+import ./adjustments { Adjustments, effect, is_known, keeps_locked }
 import ./commission { Commission, Place, excess, has_total, is_countable, is_exact, line_worth }
 import ./letters { ValueTable, knows_all, worth }
 import ./search { Candidate, Picks, Slot, cost_of, fits, is_as_near, total_of }
@@ -78,6 +78,14 @@ pub fn suggest(job: Commission) -> Suggestions {
       and every line in result.lines { is_approved(line, job) and has_total(line) }
   }
 
+  // No suggestion invents an adjustment, or changes a locked one.
+  claim if succeeds {
+    every line in result.lines {
+      keeps_locked(job.adjustments, line.adjustments)
+        and if line.adjustments.in_use() is some(used) { job.adjustments.entered.has(used) }
+    }
+  }
+
   // If any approved line is exact, there are suggestions, and all of them are exact.
   claim every possible: Commission {
     if is_approved(possible, job) and is_exact(possible) {
@@ -108,6 +116,7 @@ pub fn suggest(job: Commission) -> Suggestions {
   if job.places.is_empty() { fail Obstacle.no_words }
   year = job.year else fail Obstacle.no_year
   word_slots = job.places.map(place => candidates(job.values, place))
+  prove are_slots_of(word_slots, job)
   if word_slots.find_where(slot => slot.is_empty()) is some(at) { fail Obstacle.uncountable(at) }
 
   // The search takes no negative values, so each row and the goal are measured from the lowest row.
@@ -117,11 +126,49 @@ pub fn suggest(job: Commission) -> Suggestions {
 
   // The rows are the first slot, so the words' sums are worked out once for all of them.
   slots = [row_candidates(job, rows, lowest)] + word_slots
+  prove are_all_slots(slots, job, lowest)
+  prove every possible: Commission {
+    if is_approved(possible, job) and has_total(possible) {
+      fits(slots, all_picks_of(slots, possible))
+        and cost_of(all_picks_of(slots, possible)) == rank(job, possible)
+        and total_of(all_picks_of(slots, possible)) - goal == excess(possible, year)
+    }
+  } by {
+    is_searched(slots, job, lowest, possible)
+  }
+
+  prove fits(slots, slots.map(slot => slot.first() else pick_of(slot, 0)))
   ways = match search.find(slots, goal, max_listed + 1) {
     :exact(found) | :nearest(found) => found
   }
 
-  lines = ways.first_items(max_listed).map(picks => with_picks(job, picks[0].id, picks[1..]))
+  lines = ways.first_items(max_listed).map(picks => with_picks(job, picks))
+  prove ways.size > 0
+  prove every at, line in lines { rank(job, line) == cost_of(ways[at]) }
+  prove every at, line in lines {
+    line_worth(line.values, line.places) == total_of(ways[at]) - ways[at][0].value
+  }
+
+  prove every at, line in lines {
+    effect(line.values, line.amount()) == row_effect(job, ways[at][0].id)
+  }
+
+  prove every way in ways { row_effect(job, way[0].id) == way[0].value + lowest }
+  prove every at, line in lines { excess(line, year) == total_of(ways[at]) - goal }
+  prove every picks: Picks {
+    if fits(slots, picks) {
+      any line in lines { is_as_near(excess(line, year), total_of(picks) - goal, 0) }
+    }
+  } by {
+    lists_nearest(lines, ways, year, goal, total_of(picks))
+  }
+
+  prove every line: Commission {
+    every other: Commission {
+      is_as_prized(line, other, job) == (rank(job, line) <= rank(job, other))
+    }
+  }
+
   Suggestions { lines, has_more: ways.size > max_listed, left_out: count_left_out(job) }
 }
 
@@ -129,6 +176,8 @@ pub fn suggest(job: Commission) -> Suggestions {
 data UsableRow { row: Size, added: Int }
 
 fn usable_rows(job: Commission) -> List<UsableRow> {
+  claim are_usable_rows(result, job)
+
   list = job.adjustments
   var rows = List<UsableRow>()
   for row in 0..list.row_count() {
@@ -141,6 +190,9 @@ fn usable_rows(job: Commission) -> List<UsableRow> {
 }
 
 fn row_candidates(job: Commission, rows: [UsableRow], lowest: Int) -> Slot {
+  proved require are_usable_rows(rows, job)
+  claim is_row_slot(result, job, lowest)
+
   rows.map(usable => Candidate {
     id: usable.row,
     value: usable.added - lowest,
@@ -170,15 +222,30 @@ fn candidates(values: ValueTable, place: Place) -> Slot {
   slot
 }
 
-fn with_picks(job: Commission, row: Size, picks: [Candidate]) -> Commission {
-  proved require may_use_row(job, row) and picks.size == job.places.size
-  proved require every at, pick in picks { stands_for(pick, job.values, job.places[at]) }
+// The first pick is the row of the adjustments, and the rest are the words.
+fn with_picks(job: Commission, picks: Picks) -> Commission {
+  proved require picks.size == job.places.size + 1 and stands_for_row(picks[0], job)
+  proved require every at, place in job.places { stands_for(picks[at + 1], job.values, place) }
   claim is_approved(result, job) and is_countable(result.values, result.places)
-  claim line_worth(result.values, result.places) == total_of(picks)
-  claim words_changed(job, result.places) == cost_of(picks) and result.adjustments.row_in_use == row
+  claim result.adjustments.row_in_use == picks[0].id
+  claim line_worth(result.values, result.places) == total_of(picks) - picks[0].value
+  claim rank(job, result) == cost_of(picks)
 
-  places = List.filled_by(job.places.size, at => Place { ..job.places[at], chosen: picks[at].id })
-  Commission { ..job, places, adjustments: Adjustments { ..job.adjustments, row_in_use: row } }
+  Commission {
+    ..job,
+    places: with_words(job, picks[1..]),
+    adjustments: Adjustments { ..job.adjustments, row_in_use: picks[0].id },
+  }
+}
+
+fn with_words(job: Commission, picks: [Candidate]) -> List<Place> {
+  proved require picks.size == job.places.size
+  proved require every at, pick in picks { stands_for(pick, job.values, job.places[at]) }
+  claim has_approved_words(result, job) and is_countable(job.values, result)
+  claim line_worth(job.values, result) == total_of(picks)
+  claim words_changed(job, result) == cost_of(picks)
+
+  List.filled_by(job.places.size, at => Place { ..job.places[at], chosen: picks[at].id })
 }
 
 fn count_left_out(job: Commission) -> LeftOut {
@@ -196,6 +263,45 @@ spec fn may_use_row(job: Commission, row: Size) -> Bool {
   row <= job.adjustments.entered.size
     and (not job.adjustments.is_locked or row == job.adjustments.row_in_use)
     and is_known(job.values, job.adjustments.at_row(row)?.amount)
+}
+
+spec fn row_effect(job: Commission, row: Size) -> Int {
+  effect(job.values, job.adjustments.at_row(row)?.amount)
+}
+
+spec fn are_usable_rows(rows: [UsableRow], job: Commission) -> Bool {
+  (every usable in rows {
+    may_use_row(job, usable.row) and usable.added == row_effect(job, usable.row)
+  })
+    and every row in 0..job.adjustments.entered.size + 1 {
+      if may_use_row(job, row) {
+        any usable in rows { usable.row == row }
+      }
+    }
+}
+
+spec fn row_rank(job: Commission, row: Int) -> Int {
+  one_if(row != job.adjustments.row_in_use) + if row == 0 { 0 } else { job.places.size + 2 }
+}
+
+// What the search counts as the line's cost.
+spec fn rank(job: Commission, line: Commission) -> Int {
+  row_rank(job, line.adjustments.row_in_use) + words_changed(job, line.places)
+}
+
+spec fn stands_for_row(candidate: Candidate, job: Commission) -> Bool {
+  may_use_row(job, candidate.id) and candidate.cost == row_rank(job, candidate.id)
+}
+
+spec fn is_row_slot(slot: [Candidate], job: Commission, lowest: Int) -> Bool {
+  (every candidate in slot {
+    stands_for_row(candidate, job) and candidate.value == row_effect(job, candidate.id) - lowest
+  })
+    and every row in 0..job.adjustments.entered.size + 1 {
+      if may_use_row(job, row) {
+        any candidate in slot { candidate.id == row }
+      }
+    }
 }
 
 spec fn may_use(values: ValueTable, place: Place, id: Int) -> Bool {
@@ -222,6 +328,16 @@ spec fn is_slot_of(slot: [Candidate], values: ValueTable, place: Place) -> Bool 
 spec fn are_slots_of(slots: [Slot], job: Commission) -> Bool {
   slots.size == job.places.size
     and every at, slot in slots { is_slot_of(slot, job.values, job.places[at]) }
+}
+
+spec fn are_all_slots(slots: [Slot], job: Commission, lowest: Int) -> Bool {
+  slots.size > 0 and is_row_slot(slots[0], job, lowest) and are_slots_of(slots[1..], job)
+}
+
+// The candidates for the row and the words that a line uses.
+spec fn all_picks_of(slots: [Slot], line: Commission) -> [Candidate] {
+  if slots.is_empty() { return [] }
+  [pick_of(slots[0], line.adjustments.row_in_use)] + picks_of(slots[1..], line.places)
 }
 
 // The candidates for the words that these places use.
@@ -252,7 +368,16 @@ proof fn changes_agree(job: Commission, line: Commission, picks: [Candidate]) {
 }
 
 // Each line that the calligrapher would accept is one of the combinations that the search covers.
-proof fn is_searched(slots: [Slot], job: Commission, line: Commission) {
+proof fn is_searched(slots: [Slot], job: Commission, lowest: Int, line: Commission) {
+  require are_all_slots(slots, job, lowest) and is_approved(line, job) and has_total(line)
+  claim fits(slots, all_picks_of(slots, line))
+  claim total_of(all_picks_of(slots, line)) == excess(line, lowest)
+  claim cost_of(all_picks_of(slots, line)) == rank(job, line)
+
+  words_are_searched(slots[1..], job, line)
+}
+
+proof fn words_are_searched(slots: [Slot], job: Commission, line: Commission) {
   require are_slots_of(slots, job)
     and is_approved(line, job)
     and is_countable(line.values, line.places)
