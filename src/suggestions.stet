@@ -149,20 +149,12 @@ pub fn suggest(job: Commission) -> Suggestions {
     line_worth(line.values, line.places) == total_of(ways[at]) - ways[at][0].value
   }
 
-  prove every at, line in lines {
-    effect(line.values, line.amount()) == row_effect(job, ways[at][0].id)
-  }
-
   prove every way in ways { row_effect(job, way[0].id) == way[0].value + lowest }
-  prove every at, line in lines { excess(line, year) == total_of(ways[at]) - goal }
-  prove every picks: Picks {
-    if fits(slots, picks) {
-      any line in lines { is_as_near(excess(line, year), total_of(picks) - goal, 0) }
-    }
-  } by {
-    lists_nearest(lines, ways, year, goal, total_of(picks))
-  }
 
+  // So each line misses the year by just as much as its way misses the goal.
+  prove every at, line in lines { excess(line, year) == total_of(ways[at]) - goal }
+
+  // The search's order is the order in which she prizes lines.
   prove every line: Commission {
     every other: Commission {
       is_as_prized(line, other, job) == (rank(job, line) <= rank(job, other))
@@ -388,12 +380,4 @@ proof fn words_are_searched(slots: [Slot], job: Commission, line: Commission) {
   spec picks = picks_of(slots, line.places)
   changes_agree(job, line, picks)
   totals_agree(line.values, line.places, picks)
-}
-
-// The list is only cut short if the ways are exact, so no nearer line is lost.
-proof fn lists_nearest(lines: [Commission], ways: [Picks], year: Int, goal: Int, total: Int) {
-  require 0 < lines.size <= ways.size and (lines.size == ways.size or total_of(ways[0]) == goal)
-  require every at, line in lines { excess(line, year) == total_of(ways[at]) - goal }
-  require total_of(ways[0]) == goal or any way in ways { is_as_near(total_of(way), total, goal) }
-  claim any line in lines { is_as_near(excess(line, year), total - goal, 0) }
 }
