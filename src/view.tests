@@ -139,13 +139,15 @@ test "an adjustment is shown until it's taken away" {
   expect desk.shows("No addition or subtraction") and desk.shows("Total 857 Not exact: 3 short")
 }
 
-test "a spelled adjustment is added up while it's typed" {
+test "a spelled adjustment is added up while it's typed, and can be respelled" {
   var desk = Desk(Commission { ..conquest(), year: 863 })
   desk.press("++elif he")
   expect desk.shows("elif 1 + he 5 = 6")
   desk.press("\râh\r")
   expect desk.shows("Stated addition of 6 (elif he): âh")
   expect desk.shows("Total 857 + 6 = 863 Exact, with a stated addition of 6")
+  desk.press("+ be\r\r")
+  expect desk.shows("Stated addition of 8 (elif he be): âh")
 }
 
 test "a new letter's form offers the unknown name, and the line is then counted" {
