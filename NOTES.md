@@ -24,7 +24,7 @@ There are none.
 - A commission has a list of adjustments, and one row of it is in use. The first row, for none, can't be edited or removed. Removing the row in use puts the first in use.
 - The row in use can be locked, even the first. No key and no search can then edit, remove or swap it. Other rows can still be added, edited and removed.
 - An empty amount or 0 removes the adjustment that's being edited, or adds nothing. Letters with no sign, and a sign alone, are refused.
-- If the first name after an amount's sign starts with a digit, in any script, the amount has to be a valid number. So `+ 3` and `+٣` are refused, and aren't taken for letters.
+- If the first name after an amount's sign starts with a digit, in any script, the amount has to be a valid number. So `+ 3` and `+٣` are refused, and aren't taken for letters. Anything else after the sign is read as names, so `+-3` has the unknown letter `-3`.
 - A form refuses an adjustment that has the reason and the number, or the reason, sign and letters, of another. Reasons are compared as readings are. A form that leaves its adjustment as it was is accepted.
 - Using another row counts as one change. Exact lines with no adjustment come first, then the rest, each group with the fewest changes first, and the limit of 100 applies after that. Ties between near misses go the same way. A spelled adjustment that's worth 0 is still an adjustment.
 - An adjustment with an unknown letter can be entered and used. The search leaves it out, and says how many such there are, unless the row in use is locked. If that very one is locked, it says so and doesn't search.
