@@ -16,6 +16,8 @@ There are none.
 10. A refused form changes nothing, and loses nothing that I typed.
 11. A suggestion uses at most one adjustment, only one that I entered, and never changes a locked one.
 12. A spelled adjustment counts for just what its letters are worth, and the sheet shows each of them.
+13. A sheet that I save bears the day on which I saved it.
+14. The date never changes a letter's value, a total or a verdict.
 
 ## Other rules
 - Letter names are separated by spaces or commas. Capitals are lowered as in Turkish, so `ELİF` is elif and `TI` is tı. Invisible characters, which a paste may bring, are dropped. Accents count, and a near spelling is an unknown letter, never a guess.
@@ -45,7 +47,9 @@ There are none.
 - Undo goes back as far as the start of this run.
 - A proof sheet can be saved for any line, and says if it isn't exact. It changes only when `p` is pressed, which replaces the last one. It doesn't list unused alternatives or adjustments.
 - On the proof sheet, a spelled adjustment's letters follow the words, marked "(added)" or "(subtracted)". They have no running total, so that column ends at the line's own sum.
-- The sheet is out of date if any byte differs from what `p` would save now, or if it can't be read. With no sheet there's no warning. A change to it from outside may not be noticed until the next start.
+- The sheet's second line is like `Issued 9 March 2027`, by the computer's clock and time zone as they are when `p` is pressed. If the zone can't be found, it has the day in UTC and ends with `(UTC)`. A computer that's set to UTC, or to no zone at all, gets no such mark.
+- By rule 8, a sheet's date never makes it out of date, and nor does having none, as on a sheet from before they were dated. So a date that's changed by hand to another isn't noticed.
+- The sheet is out of date if any other byte differs from what `p` would save now, if its date isn't written as `p` writes one, or if it can't be read. With no sheet there's no warning. A change to it from outside may not be noticed until the next start.
 - A failed `p` leaves the warning. The exception, by rule 8, is a save that fails after the new sheet is already in the folder.
 - On a small screen, the warning gives way to the total, the verdict and the adjustment.
 - On the proof sheet, a pasted tab or line break is a space, and direction marks are left out. Any other control character is printed as U+FFFD.
