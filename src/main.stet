@@ -4,10 +4,13 @@
 import cli
 import io
 import screen_io { ScreenIo }
+import system
 import terminal
+import zone
 import extra/term_ui as ui
 import ./app { App }
 import ./commission { Commission }
+import ./issue_date { IssueDate }
 import ./letters
 import ./storage
 import ./view
@@ -79,9 +82,15 @@ fn autosave(folder: Path, edit state: State) {
   }
 }
 
+// The zone is read each time, like the clock, since it may be changed while a commission is open.
+fn today() -> IssueDate {
+  local_zone = zone.local(system.time_zone()) catch zone.UnknownZone(_) { none }
+  IssueDate.at(Clock.now(), local_zone)
+}
+
 fn save_sheet_if_wanted(folder: Path, edit current: App) {
   if not replace(edit current.wants_sheet, false) { return }
-  sheet = storage.save_sheet(folder, current.job) catch e {
+  sheet = storage.save_sheet(folder, current.job, today()) catch e {
     // A save that fails may still have replaced the sheet. It can't have removed it, so a sheet
     // that's missing now, as on a drive that was unplugged, is taken to be as it was.
     if storage.load_sheet(folder) is some(found) { current.set_sheet(found) }

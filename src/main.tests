@@ -2,6 +2,7 @@
 import sockets { FakeSignals }
 import system { FakeDisk, FakeEnv, FakeLog, FakeStdin, FakeStdout }
 import tasks
+import time
 import unix { FakeTerminal }
 import ./proof_sheet
 import ./samples { commission_of, conquest, stating }
@@ -39,7 +40,8 @@ test "p saves a proof sheet of the line as it is then" {
   Stdin.after(1s, "{conquest_keys}p")
   Stdin.after(2s, "xq")
   expect main() == 0 and Stdout.out.contains("Saved the proof sheet as fetih/proof-sheet.txt")
-  expect io.read_text("fetih/proof-sheet.txt") == proof_sheet.render(conquest())
+  issued = IssueDate { date: time.date(Clock.now()) }
+  expect io.read_text("fetih/proof-sheet.txt") == proof_sheet.render(conquest(), issued)
 }
 
 test "it says so if the proof sheet can't be saved" {

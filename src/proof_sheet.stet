@@ -1,35 +1,52 @@
 // The sheet that shows the client what each letter contributes.
 import unicode
 import ./commission { Commission, Word, has_letter_total, is_countable, is_exact, line_worth }
+import ./issue_date { IssueDate }
 import ./letters { ValueTable, knows_all, worth }
 import ./phrases
 
 // The cells of one line of the sheet.
 type Row = List<Text>
 
+const title_line = "CHRONOGRAM PROOF SHEET\n"
 const column_titles: Row = ["Word", "Letter", "Value", "Word total", "Running total"]
 const running_total_column = 4
 
 // A line that isn't exact gets a sheet too, which says so.
-pub fn render(job: Commission) -> Text {
+pub fn render(job: Commission, issued: IssueDate) -> Text {
+  "{title_line}{issued.line()}\n{body(job)}"
+}
+
+// All that's below the date, from the empty line on. It isn't given the date, so that can't change
+// a value, a total or a verdict.
+fn body(job: Commission) -> Text {
   rows = [column_titles] + letter_rows(job) + adjustment_rows(job)
   sections: List<Text> = [
-    "CHRONOGRAM PROOF SHEET\n",
     aligned(heading(job), [:left, :left]),
     aligned(rows, [:left, :left, :right, :right, :right]),
     aligned(conclusion(job), [:left, :left]),
   ]
-  sections.join("\n")
+  "\n" + sections.join("\n")
 }
 
 // A sheet as it is in the commission's folder.
 pub type SavedSheet = unreadable | contents(Frozen<List<u8>>)
 
+// A sheet is still that of the commission whichever day it bears, or if it's from before sheets
+// were dated.
 pub fn SavedSheet.is_out_of_date(self, job: Commission) -> Bool {
-  match self {
-    :unreadable => true
-    :contents(saved) => saved.value != render(job).bytes
+  :contents(saved) = self else return true
+  current = match date_on(saved.value) {
+    some(issued) => render(job, issued)
+    none => "{title_line}{body(job)}"
   }
+
+  saved.value != current.bytes
+}
+
+fn date_on(sheet: [u8]) -> IssueDate? {
+  second_line = try sheet.split('\n').get(1)
+  IssueDate.from_line(try second_line.utf8())
 }
 
 fn heading(job: Commission) -> List<Row> {

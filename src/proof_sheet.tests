@@ -2,12 +2,13 @@ import ./adjustments { Amount, Number, Sign }
 import ./commission { Place, Year }
 import ./letters { Name, Value }
 import ./model
-import ./samples { commission_of, conquest, minus, plus, stating }
+import ./samples { commission_of, conquest, minus, ninth_of_march, plus, stating }
 
 test "a whole sheet" {
   job = Commission { ..conquest(), client: "Ayşe Hanım", year: 860 }
-  expect render(stating(job, :number(3), "üçler geldi")) == """
+  expect render(stating(job, :number(3), "üçler geldi"), ninth_of_march) == """
     CHRONOGRAM PROOF SHEET
+    Issued 9 March 2027
 
     Client  Ayşe Hanım
     Year    860
@@ -34,20 +35,41 @@ test "a whole sheet" {
     """
 }
 
+fn saved_as(sheet: Str) -> SavedSheet { :contents(Frozen.of(copy sheet.bytes)) }
+
+test "a sheet is out of date for a change to its commission, and never for its date" (
+  issued: IssueDate,
+) {
+  dated = render(conquest(), issued)
+  for sheet in [dated, dated.replace("{issued.line()}\n", "")] {
+    expect not saved_as(sheet).is_out_of_date(conquest())
+    expect saved_as(sheet).is_out_of_date(Commission { ..conquest(), year: 858 })
+  }
+}
+
+test "a sheet with anything else in its date's place is out of date" {
+  line = "Issued 9 March 2027\n"
+  other =
+    each("\n", "Issued\n", "Result  Exact\n", "Issued 31 April 2027\n", "\n{line}", line + line)
+  expect saved_as(render(conquest(), ninth_of_march).replace(line, other))
+    .is_out_of_date(conquest())
+}
+
 fn cells(job: Commission) -> List<List<Text>> {
-  render(job).lines().map(line => line.words().map(cell => Text(cell)))
+  render(job, ninth_of_march).lines().map(line => line.words().map(cell => Text(cell)))
 }
 
 test "an unknown letter has no value, and nothing after it has a running total" {
   job = commission_of(5, ["x: be hemze cim / dal"])
   expect cells(job).has(["hemze", "?", "?"]) and cells(job).has(["cim", "3", "?", "?"])
   expect cells(job).has(["Total", "?"])
-  expect not render(job).contains("Exact") and not render(job).contains("dal")
+  expect not render(job, ninth_of_march).contains("Exact")
+    and not render(job, ninth_of_march).contains("dal")
 }
 
 test "a spelled adjustment follows the words, letter by letter" {
   job = stating(Commission { ..conquest(), year: 863 }, plus("elif he"), "âh")
-  expect render(job).ends_with("""
+  expect render(job, ninth_of_march).ends_with("""
                 te        400         421            857
 
     (added)     elif        1
@@ -65,7 +87,7 @@ test "a spelled adjustment follows the words, letter by letter" {
 test "an adjustment's unknown letter has no value, and the sheet isn't exact" {
   job = stating(Commission { ..conquest(), year: 851 }, minus("hemze vav"))
   expect cells(job).has(["(subtracted)", "hemze", "?"]) and cells(job).has(["vav", "6", "?"])
-  expect cells(job).has(["Letters", "857"]) and not render(job).contains("Exact")
+  expect cells(job).has(["Letters", "857"]) and not render(job, ninth_of_march).contains("Exact")
 }
 
 test "a name can't add a line to the sheet" {
@@ -108,7 +130,7 @@ fn sheet_with(text: Str) -> Text {
     places: [Place { words: [Word { reading: text, letters: ["be"] }] }],
   }
 
-  render(stating(job, :number(3), text))
+  render(stating(job, :number(3), text), ninth_of_march)
 }
 
 test "free text prints as it looks, wherever it is on the sheet" (choices: List<u8>) {
@@ -149,6 +171,7 @@ fn expected_lines(job: Commission) -> List<Text> {
   words = model.words_of(job)
   var lines: List<Text> = [
     "CHRONOGRAM PROOF SHEET",
+    "Issued 9 March 2027",
     "Year {model.shown(job.year)}",
     "Line{words.map(word => " {word.letters.join("-")}").join("")}",
     "Word Letter Value Word total Running total",

@@ -1,6 +1,8 @@
 // Commissions for the tests of other modules.
+import time { Date }
 import ./adjustments { Adjustment, Adjustments, Amount }
 import ./commission { Commission, Place, Word, Year }
+import ./issue_date { IssueDate }
 import ./letters
 
 // "harâb: hı re elif be" is a word with a reading, and "hı re elif be" is one without.
@@ -28,6 +30,8 @@ pub fn commission_of(year: Year?, places: [Str]) -> Commission {
 pub fn conquest() -> Commission {
   commission_of(857, ["beldetün: be lam dal te", "tayyibetün: tı ye be te"])
 }
+
+pub const ninth_of_march = IssueDate { date: Date { year: 2027, month: 3, day: 9 } }
 
 pub fn plus(names: Str) -> Amount { :spelled(:plus, letters.parse_names(names)) }
 

@@ -1,11 +1,13 @@
 // Whole sessions on a simulated machine, with other windows, kills and power cuts.
 import json
 import tasks
+import time
 import extra/tui
 import server/scenarios {
   HostProcess, becomes_true, main_host, read_file, read_file_bytes, start_command,
 }
 import ./commission { Commission }
+import ./issue_date { IssueDate }
 import ./main
 import ./phrases
 import ./proof_sheet
@@ -204,7 +206,7 @@ table Edit     | keys: Str {
 type Tampering = nothing | deleted | emptied | not_text | added_to
 
 // `print_failing` lets that many changes to the disk through, and fails the next.
-type Step = change(Edit) | undo | print | print_failing(ChangeCount) | reopen(Tampering)
+type Step = change(Edit) | undo | print | print_failing(ChangeCount) | reopen(Tampering) | next_day
 type ChangeCount = Int where 0 <= it <= 6
 
 fn tamper_with_sheet(how: Tampering) {
@@ -218,15 +220,20 @@ fn tamper_with_sheet(how: Tampering) {
   }
 }
 
-fn is_sheet_outdated() -> Bool {
+// The day by the computer's clock, for a session that sets no time zone.
+fn today() -> IssueDate {
+  IssueDate { date: time.date(Moment.from_ms(scenarios.checkpoint().at)) }
+}
+
+fn is_sheet_outdated(saved_on: IssueDate) -> Bool {
   job = saved_job() else panic("the commission is gone")
-  read_file_bytes(sheet_file) is some(sheet) and sheet != proof_sheet.render(job).bytes
+  read_file_bytes(sheet_file) is some(sheet) and sheet != proof_sheet.render(job, saved_on).bytes
 }
 
 // After each step, the screen is compared with the files that are really in the folder.
 fn check_warning(steps: [Step]) {
   scenarios.run(main.main, autostart: false, () => {
-    var window = after_example()
+    var window = after_example(), saved_on = today()
     for step in steps {
       var sheet = read_file_bytes(sheet_file)
       match step {
@@ -234,7 +241,7 @@ fn check_warning(steps: [Step]) {
         :undo => settle(window, "u")
         :print => {
           settle(window, "p")
-          expect read_file_bytes(sheet_file) is not none and not is_sheet_outdated()
+          expect read_file_bytes(sheet_file) is not none and not is_sheet_outdated(today())
         }
         :print_failing(changes) => {
           main_host().edit_disk(disk => disk.failing_changes = [changes])
@@ -248,9 +255,11 @@ fn check_warning(steps: [Step]) {
           sheet = read_file_bytes(sheet_file)
           window = open_window()
         }
+        :next_day => scenarios.move_clock(24h)
       }
 
-      expect warns_after(window, "") == is_sheet_outdated()
+      if read_file_bytes(sheet_file) != sheet { saved_on = today() }
+      expect warns_after(window, "") == is_sheet_outdated(saved_on)
       if step is not :print | :print_failing(_) { expect read_file_bytes(sheet_file) == sheet }
     }
   })

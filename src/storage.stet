@@ -3,6 +3,7 @@ import file_details
 import io
 import json
 import ./commission { Commission }
+import ./issue_date { IssueDate }
 import ./proof_sheet { SavedSheet }
 
 // Returns none if the folder holds no commission yet. An unknown field is refused, because the next
@@ -31,8 +32,8 @@ pub fn load_sheet(folder: Path) -> SavedSheet? {
   :contents(Frozen.of(saved))
 }
 
-pub fn save_sheet(folder: Path, job: Commission) -> SavedSheet {
-  sheet = proof_sheet.render(job).into_bytes()
+pub fn save_sheet(folder: Path, job: Commission, issued: IssueDate) -> SavedSheet {
+  sheet = proof_sheet.render(job, issued).into_bytes()
   io.save(sheet_path(folder), sheet)
   :contents(Frozen.of(sheet))
 }

@@ -573,8 +573,8 @@ test "suggestions spell out the words that share a reading" {
 
   desk.press("\r")
   expect desk.line() == "belde tayyibe" and not desk.render().text().contains("(")
-  expect proof_sheet.render(desk.app.job).lines().has("Line  belde tayyibe")
-  expect not proof_sheet.render(desk.app.job).contains("(")
+  expect proof_sheet.render(desk.app.job, samples.ninth_of_march).lines().has("Line  belde tayyibe")
+  expect not proof_sheet.render(desk.app.job, samples.ninth_of_march).contains("(")
 }
 
 test "so do the nearest lines, and a word with one spelling is left plain" {
