@@ -82,11 +82,21 @@ fn autosave(folder: Path, edit state: State) {
   }
 }
 
-// The zone is read each time, like the clock, since it may be changed while a commission is open.
-fn today() -> IssueDate {
-  local_zone = zone.local(system.time_zone()) catch zone.UnknownZone(_) { none }
-  IssueDate.at(Clock.now(), local_zone)
+// Without TZ, a computer's zone is set by this link. If it leads nowhere, `system.time_zone` gives
+// UTC, as though no zone had been set.
+fn has_broken_zone_link() -> Bool {
+  link: Path = "/etc/localtime"
+  (Env.get("TZ") is none and io.exists(link) and io.stat(link) is none) catch _ { true }
 }
+
+// Returns none if the computer is set to a zone that can't be found.
+fn local_zone() -> zone.Zone? {
+  if has_broken_zone_link() { return none }
+  zone.local(system.time_zone()) catch zone.UnknownZone(_) { none }
+}
+
+// The zone is read each time, like the clock, since it may be changed while a commission is open.
+fn today() -> IssueDate { IssueDate.at(Clock.now(), local_zone()) }
 
 fn save_sheet_if_wanted(folder: Path, edit current: App) {
   if not replace(edit current.wants_sheet, false) { return }
