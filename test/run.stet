@@ -6,7 +6,9 @@ import io
 import net
 import random
 import settings
+import system
 import tasks
+import zone
 import extra/tui
 
 // Plays the program's output on `screen`, which is a terminal emulator, until that shows `text`.
@@ -18,13 +20,14 @@ fn wait_for(terminal: net.Conn, edit screen: tui.Pane, text: Str) {
 }
 
 // Each step has the keys to type and the text to wait for. Then it quits.
-fn play(steps: [(Str, Str)]) {
+fn play(steps: [(Str, Str)], variables: [exec.EnvVar] = []) {
   program = settings.program("PROGRAM") else panic("PROGRAM isn't set")
   options = exec.Start {
     input: :terminal,
     output: :terminal,
     rows: 24,
     columns: 80,
+    settings: variables,
     input_permit: exec.any_input(),
   }
 
@@ -60,6 +63,23 @@ fn check_readme_example() {
   ])
   if not sheet.contains("beldetün tayyibetün") or not sheet.ends_with("Result      Exact\n") {
     panic("the sheet is wrong: {sheet}")
+  }
+}
+
+fn issued_now(zone_name: Str) -> Text {
+  match zone.parse_tzif(system.time_zone_named(zone_name)) {
+    some(found) => found.format("Issued %-d %B %Y", Clock.now())
+    none => zone.format("Issued %-d %B %Y (UTC)", Clock.now())
+  }
+}
+
+// The real clock and zone files, read within the program's limits. Midnight may pass as it runs.
+fn check_date(zone_name: Setting) {
+  earlier = issued_now(zone_name)
+  play([("p", "Saved the proof sheet")], [exec.EnvVar { name: "TZ", value: zone_name }])
+  sheet = io.read_text("job/proof-sheet.txt")
+  if not [earlier, issued_now(zone_name)].has(sheet.lines()[1]) {
+    panic("the date is wrong in {zone_name}: {sheet}")
   }
 }
 
@@ -118,6 +138,12 @@ fn check_forty_adjustments() {
 
 fn main() {
   check_readme_example()
+
+  // These two are 25 hours apart, so they never have the same day.
+  check_date("Pacific/Kiritimati")
+  check_date("Pacific/Pago_Pago")
+  check_date("Nowhere/Land")
+
   check_pipe_as_sheet()
   io.remove_tree("job")
   check_largest_goal()
