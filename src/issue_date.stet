@@ -9,6 +9,12 @@ const opening = "Issued "
 const utc_mark = " (UTC)"
 
 pub fn IssueDate.at(now: Moment, local_zone: Zone?) -> IssueDate {
+  claim result.is_utc_fallback == (local_zone is none)
+  claim if time.min_millis <= now.ms() <= time.max_millis {
+    offset = if local_zone is some(found) { found.offset_at(now).seconds } else { 0 }
+    result.date == time.date(now + 1s * offset)
+  }
+
   match local_zone {
     some(found) => IssueDate { date: found.to_local(now).date }
     none => IssueDate { date: time.date(now), is_utc_fallback: true }

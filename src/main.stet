@@ -82,6 +82,13 @@ fn autosave(folder: Path, edit state: State) {
   }
 }
 
+// A sheet is dated by the clock and the zone as they're read for that very save.
+claim before storage.save_sheet(_, _, issued) inside save_sheet_if_wanted {
+  last Clock.now returned now
+    and last local_zone returned found
+    and issued == IssueDate.at(now, found)
+}
+
 // Without TZ, a computer's zone is set by this link. If it leads nowhere, `system.time_zone` gives
 // UTC, as though no zone had been set.
 fn has_broken_zone_link() -> Bool {

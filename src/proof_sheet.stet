@@ -17,6 +17,12 @@ pub fn render(job: Commission, issued: IssueDate) -> Text {
   "{title_line}{issued.line()}\n{body(job)}"
 }
 
+// Two sheets of one commission differ in nothing but the date that's under the title.
+pub proof fn only_the_date_differs(job: Commission, first: IssueDate, second: IssueDate) {
+  claim render(job, first).strip_prefix("CHRONOGRAM PROOF SHEET\n{first.line()}\n") is some(rest)
+    and render(job, second) == "CHRONOGRAM PROOF SHEET\n{second.line()}\n{rest}"
+}
+
 // All that's below the date, from the empty line on. It isn't given the date, so that can't change
 // a value, a total or a verdict.
 fn body(job: Commission) -> Text {

@@ -33,6 +33,8 @@ pub fn load_sheet(folder: Path) -> SavedSheet? {
 }
 
 pub fn save_sheet(folder: Path, job: Commission, issued: IssueDate) -> SavedSheet {
+  claim before io.save(_, contents, _) { contents == proof_sheet.render(job, issued).bytes }
+
   sheet = proof_sheet.render(job, issued).into_bytes()
   io.save(sheet_path(folder), sheet)
   :contents(Frozen.of(sheet))
