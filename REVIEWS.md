@@ -38,3 +38,44 @@ All of it was on the built program, in a terminal.
 - An undo just before `q`, Ctrl-C, each of four signals or closing the terminal. It was always saved.
 - Odd amounts, pasted text, Arabic script, an emptied table and small screens. A reading that's only an invisible mark leaves its word with a blank title, though its letters are shown and counted.
 - 60 places of 40 words, with 40 adjustments. The search took 0.3 s with a subtraction of 10,000, and 1.6 s with 100,000. With words worth up to 9999, that became 4 s, and 20 s with 300,000. So README.md's "100,000 or more takes about a second and a half" isn't a limit, but no real verse comes near it.
+
+## 8 January 2027, a second review, of de65ebf
+I looked where the review above didn't, and found two more bugs. I saw no wrong total or verdict. The code hasn't changed since that review, so its two bugs are still open.
+
+### Bugs
+**1. Arabic script puts the proof sheet's letters and numbers under the wrong headings.**
+- Input: enter the year 857, `be lam dal te` with the reading `بلدة`, and `tı ye be te` with the reading `طيبة`. Press `p`, and open the sheet in a viewer that shows Arabic from right to left. I drew it in a monospace font with Pango, which lays out text for GTK's editors.
+- Right answer: the client sees each letter under Letter and its value under Value. SPEC.md says that the sheet shows every letter's contribution for the client, and so does rule 6. An Ottoman line is written in this script, and the forms accept it without a warning.
+- What it did: each word's first row is out of place, as below, where `####` stands for the Arabic word. The Value column lacks the 2 and the 9, so it adds up to 846, above a total of 857.
+
+      Word  Letter  Value  Word total  Running total
+
+      be          2                          2  ####
+            lam        30                         32
+
+- It's worse if she names her letters in that script. Add `ب`, `ل`, `د` and `ت` to the table, worth 2, 30, 4 and 400, and spell "beldetün" with them. The letter and numbers of each row are then shown in reverse order. The letters are under Running total, 30, 4 and 400 are under Word total, and nothing is under Value.
+- The file's bytes are in the right order, so a terminal that doesn't reorder Arabic hides this. With every line forced to run from left to right, in FriBidi, the readings are in place but the named letters' rows are still reversed. She can't mend it by pasting a left-to-right mark, since the sheet leaves that out.
+
+**2. In a short window, the sheet's warning hides "Not saved", and work is lost without her being told.** This is minor, since it takes a failing save and a window of about ten rows or fewer.
+- Input:
+  1. On a screen of 80 by 8, enter the first four rows of README.md's example, and press `p`.
+  2. Rename the commission's folder, to stand for a drive that's unplugged.
+  3. Add the word `elif`, wait a second, and close the window.
+- Right answer: the screen says that saving failed, by rule 7, and by NOTES.md's "If saving fails, the screen says so". Without the `p`, that same screen does say "Not saved".
+- What it did: it shows the new word, its total, and "The proof sheet is out of date.", with an ellipsis at the row's end. It never says "Not saved", and the word isn't in the saved commission. If the line and the verdict take two rows each, it's the same at 80 by 10.
+
+### For the owner to decide
+I saw each of these happen, and no rule forbids them.
+- **Ctrl-Z suspends the program,** and she may press it to undo. The worksheet vanishes, and running the command again says "that commission is open in another window", though there's no other window. `fg` brings it back with nothing lost, but neither the message nor README.md says so.
+- **An adjustment with a reason and no amount** closes its form with no message, and the reason that she typed is dropped. NOTES.md allows that. Should the form be refused instead?
+
+### What I tried
+All of it was on the built program, in a terminal.
+- 150 sessions of 120 random steps, typed ahead, over words, locks, the year, numeric adjustments, the value table and undo. Each saved commission was the same as a separate model's, and no panic was printed.
+- 40 kills by SIGKILL during a stream of changes and `p`. Both files were always whole, and at most the last 0.2 s of work was lost.
+- Ctrl-Z with a form open, and closing the terminal while it was suspended with an unsaved change. Nothing was lost.
+- About 30 command lines, with odd folder names, and with `--table-from` first, through a link, or naming its own folder, its parent or a missing one. Piped input and output were refused.
+- A folder that was copied with hard links, a commission.json that's a link within its folder, a sheet that's a link out of it, and files of mode 600. No other commission or outside file was changed, and the modes were kept.
+- A commission.json with a letter listed twice, a value that's null, a fraction or text, or a choice that's out of range. Each was refused. One with a byte order mark opens.
+- A paste outside a form, a paste of several lines, a click behind a form, nine odd years, a negative total, long reasons and names, and renaming a locked word's letter. A zero-width non-joiner, which Ottoman spelling uses, reaches the sheet.
+- Typing all of 60 places of 40 words in one run. The 47,000 keys took 31 s, and memory peaked at about 840 MB.
