@@ -16,21 +16,21 @@ import ./phrases
 import ./proof_sheet
 import ./samples { commission_of, with_three_adjustments }
 
-fn screen(window: HostProcess) -> Text {
+pub fn screen(window: HostProcess) -> Text {
   var pane = tui.Pane.new(80, 24, 0)
   _ = pane.push(window.terminal_output().bytes)
   pane.frame(0).text()
 }
 
 // Types the keys, and waits for the screen to show the text.
-fn press(window: HostProcess, keys: Str, expected: Str) {
+pub fn press(window: HostProcess, keys: Str, expected: Str) {
   window.type_text(keys)
   expect becomes_true(1s, () => screen(window).contains(expected))
 }
 
-fn open_window() -> HostProcess { start_command("job", has_terminal: true) }
+pub fn open_window() -> HostProcess { start_command("job", has_terminal: true) }
 
-fn saved_job() -> Commission? {
+pub fn saved_job() -> Commission? {
   json.decode_strict<Commission>(try read_file("job/commission.json"))
 }
 
@@ -90,17 +90,17 @@ const escape = "\x1b"
 const sheet_file = "job/proof-sheet.txt"
 
 // Types the keys, and gives the program time to draw and to save.
-fn settle(window: HostProcess, keys: Str) {
+pub fn settle(window: HostProcess, keys: Str) {
   window.type_text(keys)
   _ = tasks.sleep(1s)
 }
 
-fn warns_after(window: HostProcess, keys: Str) -> Bool {
+pub fn warns_after(window: HostProcess, keys: Str) -> Bool {
   settle(window, keys)
   screen(window).contains("The proof sheet is out of date.")
 }
 
-fn quit(window: HostProcess) {
+pub fn quit(window: HostProcess) {
   window.type_text("q")
   expect window.wait_for_exit(1s) == 0
 }
