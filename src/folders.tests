@@ -1,4 +1,5 @@
 // Whole sessions in which the commission's folder is moved or replaced while it's open.
+import file_details
 import io
 import json
 import server/scenarios { HostProcess, main_host, read_file }
@@ -7,9 +8,12 @@ import ./main
 import ./samples { commission_of }
 import ./sessions { open_window, press, quit, saved_job, screen, settle, warns_after }
 
-fn rename(from: Path, to: Path) {
-  main_host().run_function(() => io.rename(from, to) catch e { panic("can't rename: {e}") })
+// Changes the disk as another program would.
+fn from_outside(change: fn() fails io.Error) {
+  main_host().run_function(() => change() catch e { panic("can't change the disk: {e}") })
 }
+
+fn rename(from: Path, to: Path) { from_outside(() => io.rename(from, to)) }
 
 fn files_in(folder: Str) -> List<Text?> {
   [read_file("{folder}/commission.json"), read_file("{folder}/proof-sheet.txt")]
@@ -57,5 +61,78 @@ test "saving resumes once the folder is back under its name" with scenarios {
     expect not screen(first).contains("Not saved")
     quit(first)
     expect saved_job() == commission_of(857, ["!be lam dal te"]) and files_in("ayse") == hers
+  })
+}
+
+// What may have the name job while her folder is away, under the name mine.
+type Stranger =
+  | nothing
+  | empty_folder
+  | other_commission
+  | link_to_other
+  | copy_of_mine
+  | plain_file
+
+fn write_other_commission(folder: Str) {
+  scenarios.write_file("{folder}/commission.json", json.encode(commission_of(1448, ["elif"])))
+  scenarios.write_file("{folder}/proof-sheet.txt", "Ayşe's sheet")
+}
+
+fn Stranger.take_name(self) {
+  match self {
+    :nothing => {}
+    :empty_folder => from_outside(() => io.make_folders("job"))
+    :other_commission => write_other_commission("job")
+    :link_to_other => {
+      write_other_commission("ayse")
+      from_outside(() => file_details.make_symlink("ayse", "job"))
+    }
+    :copy_of_mine => for name in ["commission.json", "proof-sheet.txt"] {
+      if read_file("mine/{name}") is some(text) { scenarios.write_file("job/{name}", text) }
+    }
+    :plain_file => scenarios.write_file("job", "notes")
+  }
+}
+
+type Step = add_word | print | give_name_to(Stranger) | put_back
+
+test "wherever her folder goes, only it is written, and the screen says what isn't saved" (
+  steps: [Step; 8],
+) with scenarios {
+  scenarios.run(main.main, autostart: false, () => {
+    window = open_window()
+    settle(window, "nbe\r\rp")
+
+    // How many words there are on the screen, in her saved commission and on her sheet.
+    var entered = 1, saved = 1, on_sheet = 1, is_away = false
+    for step in steps {
+      if step is :give_name_to(_) | :put_back {
+        if is_away { from_outside(() => io.remove_tree("job")) } else { rename("job", "mine") }
+        if step is :give_name_to(stranger) { stranger.take_name() } else { rename("mine", "job") }
+        is_away = step is not :put_back
+      }
+
+      theirs = files_in("job") + files_in("ayse")
+      settle(window, match step {
+        :add_word => "nbe\r\r"
+        :print => "p"
+        else => ""
+      })
+
+      if step is :add_word { entered += 1 }
+      if not is_away { saved = entered }
+      if not is_away and step is :print { on_sheet = entered }
+
+      if is_away { expect files_in("job") + files_in("ayse") == theirs }
+      expect screen(window).contains("Not saved") == (saved != entered)
+      expect screen(window).contains("out of date") == (on_sheet != entered)
+      if step is :print {
+        expect screen(window).contains("sheet wasn't saved") == is_away
+      }
+
+      expect files_in(if is_away { "mine" } else { "job" }) is [some(job), some(sheet)]
+        and json.decode_strict<Commission>(job).places.size == saved
+        and sheet.contains("Total       {2 * on_sheet}\n")
+    }
   })
 }
