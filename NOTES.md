@@ -18,6 +18,7 @@ There are none.
 12. A spelled adjustment counts for just what its letters are worth, and the sheet shows each of them.
 13. A sheet that I save bears the day on which I saved it.
 14. The date never changes a letter's value, a total or a verdict.
+15. A window never changes another commission's files.
 
 ## Other rules
 - Letter names are separated by spaces or commas. Capitals are lowered as in Turkish, so `ELİF` is elif and `TI` is tı. Invisible characters, which a paste may bring, are dropped. Accents count, and a near spelling is an unknown letter, never a guess.

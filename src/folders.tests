@@ -7,6 +7,7 @@ import ./commission { Commission }
 import ./main
 import ./samples { commission_of }
 import ./sessions { open_window, press, quit, saved_job, screen, settle, warns_after }
+import ./storage
 
 // Changes the disk as another program would.
 fn from_outside(change: fn() fails io.Error) {
@@ -61,6 +62,18 @@ test "saving resumes once the folder is back under its name" with scenarios {
     expect not screen(first).contains("Not saved")
     quit(first)
     expect saved_job() == commission_of(857, ["!be lam dal te"]) and files_in("ayse") == hers
+  })
+}
+
+test "a commission.json that's a link within its folder is saved through that link" with scenarios {
+  scenarios.run(main.main, autostart: false, () => {
+    quit(open_window())
+    rename("job/commission.json", "job/draft.json")
+    from_outside(() => file_details.make_symlink("draft.json", "job/commission.json"))
+    window = open_window()
+    settle(window, "nbe\r\r")
+    quit(window)
+    expect read_file("job/draft.json") == storage.encode(commission_of(none, ["be"]))
   })
 }
 

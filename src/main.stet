@@ -12,6 +12,7 @@ import ./app { App }
 import ./commission { Commission }
 import ./issue_date { IssueDate }
 import ./letters
+import ./own_folder { OwnFolder }
 import ./storage
 import ./view
 
@@ -32,10 +33,12 @@ type Failure { message: LogLine }
 // `saved` is what the folder is known to hold.
 type State { app: App, saved: Commission? }
 
-// Two copies of the program would overwrite each other's work, so only one may have a folder.
-fn lock_folder(folder: Path) -> io.Lock {
+// Nothing is saved without first finding that the folder is still this window's own.
+claim never uses files except [files.read, lock_folder, OwnFolder.save]
+
+fn lock_folder(folder: Path) -> OwnFolder {
   io.make_folders(folder) catch e { fail Failure { message: "can't make the folder: {e}" } }
-  io.lock("{folder}/", wait: 0s) catch e {
+  OwnFolder.lock(folder) catch e {
     if e.reason is :busy {
       fail Failure { message: "that commission is open in another window" }
     }
@@ -67,7 +70,7 @@ fn starting_state(options: Options) -> State {
 
 fn State.is_saved(self) -> Bool { @saved == @app.job }
 
-fn State.save(edit self, folder: Path) {
+fn State.save(edit self, folder: OwnFolder) {
   // A save that fails may still have replaced the file.
   @saved = none
   storage.save(folder, @app.job)
@@ -75,7 +78,7 @@ fn State.save(edit self, folder: Path) {
 }
 
 // After a failure the work goes on under a warning, and the save is tried again.
-fn autosave(folder: Path, edit state: State) {
+fn autosave(folder: OwnFolder, edit state: State) {
   if not state.is_saved() and ui.every("save", save_delay) {
     state.app.warning.clear()
     state.save(folder) catch e { state.app.warning = "Not saved: {e}" }
@@ -105,22 +108,27 @@ fn local_zone() -> zone.Zone? {
 // The zone is read each time, like the clock, since it may be changed while a commission is open.
 fn today() -> IssueDate { IssueDate.at(Clock.now(), local_zone()) }
 
-fn save_sheet_if_wanted(folder: Path, edit current: App) {
+// A save that fails may still have replaced the sheet. It can't have removed it, so a sheet that's
+// out of reach now, as on a drive that was unplugged, is taken to be as it was.
+fn reread_sheet(folder: OwnFolder, edit current: App) {
+  folder.check_in_place() catch _ { return }
+  if storage.load_sheet(folder.path) is some(found) { current.set_sheet(found) }
+}
+
+fn save_sheet_if_wanted(folder: OwnFolder, edit current: App) {
   if not replace(edit current.wants_sheet, false) { return }
   sheet = storage.save_sheet(folder, current.job, today()) catch e {
-    // A save that fails may still have replaced the sheet. It can't have removed it, so a sheet
-    // that's missing now, as on a drive that was unplugged, is taken to be as it was.
-    if storage.load_sheet(folder) is some(found) { current.set_sheet(found) }
+    reread_sheet(folder, edit current)
     current.notice = "The proof sheet wasn't saved: {e}"
     return
   }
 
   current.set_sheet(sheet)
-  current.notice = "Saved the proof sheet as {storage.sheet_path(folder).display()}"
+  current.notice = "Saved the proof sheet as {storage.sheet_path(folder.path).display()}"
 }
 
 // Takes over the terminal, runs the view until it ends, and then puts the terminal back.
-fn run_on_screen(folder: Path, edit state: State) -> ui.Ending {
+fn run_on_screen(folder: OwnFolder, edit state: State) -> ui.Ending {
   (ending, received) = terminal.full_screen(time_to_stop, screen => with ScreenIo = screen.io() {
     ui.run(edit state, (edit draft, edit provider) => with ui.View = edit provider {
       view.show(edit draft.app)
@@ -134,7 +142,7 @@ fn run_on_screen(folder: Path, edit state: State) -> ui.Ending {
   ending
 }
 
-fn save_at_exit(folder: Path, edit state: State) {
+fn save_at_exit(folder: OwnFolder, edit state: State) {
   if state.is_saved() { return }
   state.save(folder) catch e {
     Console.print(storage.encode(state.app.job))
@@ -143,10 +151,9 @@ fn save_at_exit(folder: Path, edit state: State) {
 }
 
 fn run(options: Options) -> ui.Ending {
-  folder = options.folder.path()
-  _lock = lock_folder(folder)
+  folder = lock_folder(options.folder.path())
   var state = starting_state(options)
-  state.app.set_sheet(storage.load_sheet(folder))
+  state.app.set_sheet(storage.load_sheet(folder.path))
   ending = run_on_screen(folder, edit state) catch e {
     if state.app.has_been_edited() { save_at_exit(folder, edit state) }
     fail Failure { message: "can't use the terminal: {e}" }

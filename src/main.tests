@@ -19,10 +19,7 @@ const conquest_keys = "y857\r\rnbe lam dal te\rbeldetün\rntı ye be te\rtayyibe
 
 fn has_logged(text: Str) -> Bool { Log.lines.any(line => line.contains(text)) }
 
-fn store(folder: Path, job: Commission) {
-  io.make_folders(folder)
-  storage.save(folder, job)
-}
+fn store(folder: Path, job: Commission) { storage.save(lock_folder(folder), job) }
 
 test "a commission is saved, and the next run carries on from it" {
   run_as_written()  // If the q were lost, the program would rightly keep running.

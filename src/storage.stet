@@ -4,23 +4,24 @@ import io
 import json
 import ./commission { Commission }
 import ./issue_date { IssueDate }
+import ./own_folder { OwnFile, OwnFolder }
 import ./proof_sheet { SavedSheet }
 
 // Returns none if the folder holds no commission yet. An unknown field is refused, because the next
 // save would drop it, and it may be a misspelled lock or adjustment.
 pub fn load(folder: Path) -> Commission? {
-  saved = io.read("{folder}/commission.json") catch io.Error { reason: :missing, .. } {
+  saved = io.read(OwnFile.commission.path_in(folder)) catch io.Error { reason: :missing, .. } {
     return none
   }
 
   json.decode_strict<Commission>(saved)
 }
 
-pub fn save(folder: Path, job: Commission) { io.save("{folder}/commission.json", encode(job)) }
+pub fn save(folder: OwnFolder, job: Commission) { folder.save(:commission, encode(job)) }
 
 pub fn encode(job: Commission) -> Text { json.pretty(json.encode(job)) + "\n" }
 
-pub fn sheet_path(folder: Path) -> Path { "{folder}/proof-sheet.txt" }
+pub fn sheet_path(folder: Path) -> Path { OwnFile.sheet.path_in(folder) }
 
 // Returns none if the folder holds no sheet. Only a plain file is read, since a pipe in its place
 // would keep the commission from opening.
@@ -32,10 +33,10 @@ pub fn load_sheet(folder: Path) -> SavedSheet? {
   :contents(Frozen.of(saved))
 }
 
-pub fn save_sheet(folder: Path, job: Commission, issued: IssueDate) -> SavedSheet {
-  claim before io.save(_, contents, _) { contents == proof_sheet.render(job, issued).bytes }
+pub fn save_sheet(folder: OwnFolder, job: Commission, issued: IssueDate) -> SavedSheet {
+  claim before OwnFolder.save(_, _, contents) { contents == proof_sheet.render(job, issued).bytes }
 
   sheet = proof_sheet.render(job, issued).into_bytes()
-  io.save(sheet_path(folder), sheet)
+  folder.save(:sheet, sheet)
   :contents(Frozen.of(sheet))
 }
