@@ -149,3 +149,31 @@ test "wherever her folder goes, only it is written, and the screen says what isn
     }
   })
 }
+
+// The first four rows of README.md's example.
+fn with_three_words() -> HostProcess {
+  window = open_window()
+  settle(window, "y857\r\rnşın he re\rşehr\rabe lam dal te\rbeldetün\rntı ye be te\rtayyibetün\r")
+  window
+}
+
+test "quitting writes the commission again if its file was deleted" with scenarios {
+  scenarios.run(main.main, autostart: false, () => {
+    window = with_three_words()
+    job = saved_job()
+    scenarios.remove_file("job/commission.json")
+    quit(window)
+    expect saved_job() == job
+    press(open_window(), "", "69 over")
+  })
+}
+
+test "quitting prints the commission if its folder was deleted" with scenarios {
+  scenarios.run(main.main, autostart: false, () => {
+    window = with_three_words()
+    job = saved_job() else panic("it wasn't saved")
+    from_outside(() => io.remove_tree("job"))
+    window.type_text("q")
+    expect window.wait_for_exit(1s) == 1 and printed_job(window) == job
+  })
+}
