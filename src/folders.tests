@@ -177,3 +177,72 @@ test "quitting prints the commission if its folder was deleted" with scenarios {
     expect window.wait_for_exit(1s) == 1 and printed_job(window) == job
   })
 }
+
+type Mishap =
+  | no_mishap
+  | file_deleted
+  | folder_in_files_place
+  | folder_deleted
+  | name_given_to(Stranger)
+
+fn Mishap.happen(self) {
+  match self {
+    :no_mishap => {}
+    :file_deleted => scenarios.remove_file("job/commission.json")
+    :folder_in_files_place => {
+      scenarios.remove_file("job/commission.json")
+      from_outside(() => io.make_folders("job/commission.json"))
+    }
+    :folder_deleted => from_outside(() => io.remove_tree("job"))
+    :name_given_to(stranger) => {
+      rename("job", "mine")
+      stranger.take_name()
+    }
+  }
+}
+
+type Exit = by_q | by_ctrl_c | by_sigterm | by_hangup
+
+test "after any exit the commission is in her folder or printed, and isn't rewritten for nothing"
+    with scenarios {
+  mishaps: List<Mishap> = [:no_mishap, :file_deleted, :folder_in_files_place, :folder_deleted]
+  mishap = each(mishaps + Stranger.all.map(stranger => Mishap.name_given_to(stranger)))
+  (exit, is_changed) = (each(Exit.all), each(false, true))
+  scenarios.run(main.main, autostart: false, () => {
+    // The program would indent this, so a rewrite shows.
+    compact = json.encode(commission_of(2, ["be"]))
+    scenarios.write_file("job/commission.json", compact)
+    window = open_window()
+    press(window, "", "Exact")
+    mishap.happen()
+    theirs = files_in("job") + files_in("ayse")
+    if is_changed { press(window, "l", "locked") }
+    match exit {
+      :by_q => window.type_text("q")
+      :by_ctrl_c => window.type_text("\x03")
+      :by_sigterm => window.signal(:term)
+      :by_hangup => window.signal(:hup)
+    }
+
+    code = window.wait_for_exit(1s)
+    job = commission_of(2, [if is_changed { "!be" } else { "be" }])
+    can_save = mishap is :no_mishap | :file_deleted
+    if can_save {
+      expect saved_job() == job and printed_job(window) is none
+    } else {
+      expect printed_job(window) == job and files_in("job") + files_in("ayse") == theirs
+    }
+
+    if mishap is :no_mishap and not is_changed {
+      expect read_file("job/commission.json") == compact
+    }
+
+    if exit is :by_q {
+      expect code == if can_save { 0 } else { 1 }
+    }
+
+    if exit is :by_ctrl_c {
+      expect code == if can_save { 130 } else { 1 }
+    }
+  })
+}
