@@ -55,6 +55,7 @@ There are none.
 - On a small screen, the warning gives way to the total, the verdict and the adjustment.
 - On the proof sheet, a pasted tab or line break is a space, and direction marks are left out. Any other control character is printed as U+FFFD.
 - A change is saved within a moment, and again at any exit. If saving fails, the screen says so and it's tried again. If it still fails at the exit, the commission is printed, and the exit code is 1.
+- With no change, a saved commission or a folder that has gone is noticed only at the exit. Any file under the name commission.json counts as still there, so a hand edit isn't overwritten then.
 - One window at a time can have a commission open.
 - A commission.json that's damaged, or has an unknown field, is refused and left as it is.
 - `--table-from` is refused for a commission that already exists.

@@ -30,7 +30,7 @@ const save_delay = 200ms
 
 type Failure { message: LogLine }
 
-// `saved` is what the folder is known to hold.
+// `saved` is what was last read from the folder or saved there.
 type State { app: App, saved: Commission? }
 
 // Nothing is saved without first finding that the folder is still this window's own.
@@ -142,9 +142,13 @@ fn run_on_screen(folder: OwnFolder, edit state: State) -> ui.Ending {
   ending
 }
 
+// The file, or the whole folder, may have gone since the last save.
+fn State.ensure_saved(edit self, folder: OwnFolder) {
+  if not (@is_saved() and storage.has_commission(folder)) { @save(folder) }
+}
+
 fn save_at_exit(folder: OwnFolder, edit state: State) {
-  if state.is_saved() { return }
-  state.save(folder) catch e {
+  state.ensure_saved(folder) catch e {
     Console.print(storage.encode(state.app.job))
     fail Failure { message: "can't save the commission, so it's printed above: {e}" }
   }
@@ -155,7 +159,7 @@ fn run(options: Options) -> ui.Ending {
   var state = starting_state(options)
   state.app.set_sheet(storage.load_sheet(folder.path))
   ending = run_on_screen(folder, edit state) catch e {
-    if state.app.has_been_edited() { save_at_exit(folder, edit state) }
+    if state.saved is not none or state.app.has_been_edited() { save_at_exit(folder, edit state) }
     fail Failure { message: "can't use the terminal: {e}" }
   }
 

@@ -17,6 +17,12 @@ pub fn load(folder: Path) -> Commission? {
   json.decode_strict<Commission>(saved)
 }
 
+// Fails if the folder isn't under its name.
+pub fn has_commission(folder: OwnFolder) -> Bool {
+  folder.check_in_place()
+  io.stat(OwnFile.commission.path_in(folder.path))?.kind == :file
+}
+
 pub fn save(folder: OwnFolder, job: Commission) { folder.save(:commission, encode(job)) }
 
 pub fn encode(job: Commission) -> Text { json.pretty(json.encode(job)) + "\n" }
