@@ -246,3 +246,24 @@ test "after any exit the commission is in her folder or printed, and isn't rewri
     }
   })
 }
+
+test "a short window shows Not saved before the sheet's warning, and a tall one shows both"
+    with scenarios {
+  rows: u8 = each(8, 24)
+  scenarios.run(main.main, autostart: false, () => {
+    window = with_three_words()
+    window.resize(80, rows)
+    settle(window, "p")
+    rename("job", "away")
+    settle(window, "nelif\r\r")
+    for text in ["Not saved", "Total 927", "Not\u{a0}exact: 70 over"] {
+      expect screen(window, rows).contains(text)
+    }
+
+    expect screen(window, rows).contains("The proof sheet is out of date.") == (rows == 24)
+    rename("away", "job")
+    settle(window, "")
+    expect not screen(window, rows).contains("Not saved")
+    expect screen(window, rows).contains("The proof sheet is out of date.")
+  })
+}

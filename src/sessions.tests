@@ -16,8 +16,8 @@ import ./phrases
 import ./proof_sheet
 import ./samples { commission_of, with_three_adjustments }
 
-pub fn screen(window: HostProcess) -> Text {
-  var pane = tui.Pane.new(80, 24, 0)
+pub fn screen(window: HostProcess, rows: u8 = 24) -> Text {
+  var pane = tui.Pane.new(80, rows, 0)
   _ = pane.push(window.terminal_output().bytes)
   pane.frame(0).text()
 }
