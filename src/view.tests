@@ -560,6 +560,36 @@ test "the warning follows the verdict of an empty line, or of one that fills its
   check_size(job, "", each(40, 80), each(9, 16, 24))
 }
 
+const failed_save =
+  "Not saved: the disk that has the folder \"commissions/istanbul/fetih\" has no room left"
+
+// A failed save always shows. It costs the sheet's warning a row, however long its reason is.
+fn check_failed_save(job: Commission, keys: Str, columns: Int, rows: Int) {
+  var desk = Desk(job), shorter_desk = Desk(job)
+  desk.app.warning = failed_save
+  if each(false, true) {
+    desk.app.set_sheet(:unreadable)
+    shorter_desk.app.set_sheet(:unreadable)
+  }
+
+  shown = desk.shown_at(columns, rows, keys)
+  check_honesty(job, shown.replace("Not saved", ""))
+  if rows > 0 and columns > "Not saved".size { expect desk.shows("Not saved") }
+  if desk.app.form is not none or rows == 0 { return }
+  if columns >= 40 and rows >= 16 { expect has_wrapped(shown, failed_save) }
+  if has_wrapped(shorter_desk.shown_at(columns, rows - 1, keys), outdated) {
+    expect has_wrapped(shown, outdated)
+  }
+}
+
+test "no page or form hides Not saved on a screen of any size" (case: Case, columns: u8, rows: u8) {
+  check_failed_save(case.job(), each("", "v", "t", "f", "e", "u"), Int(columns), Int(rows))
+}
+
+test "no page or form hides Not saved on a short screen" {
+  check_failed_save(Case.added_miss.job(), each("", "f", "e", "u"), each(10, 30, 80), each(1..=16))
+}
+
 const two_beldes = "belde: be lam dal he / belde: be lam dal te"
 
 test "suggestions spell out the words that share a reading" {
