@@ -52,7 +52,7 @@ There are none.
 - By rule 8, a sheet's date never makes it out of date, and nor does having none, as on a sheet from before they were dated. So a date that's changed by hand to another isn't noticed.
 - The sheet is out of date if any other byte differs from what `p` would save now, if its date isn't written as `p` writes one, or if it can't be read. With no sheet there's no warning. A change to it from outside may not be noticed until the next start.
 - A failed `p` leaves the warning. The exception, by rule 8, is a save that fails after the new sheet is already in the folder.
-- On a small screen, the warning gives way to the total, the verdict and the adjustment.
+- On a small screen, the sheet's warning gives way to the total, the verdict and the adjustment. Everything gives way to "Not saved", which is at the very bottom, even over a form. Its reason is cut to one row before it would push out the sheet's warning.
 - On the proof sheet, a pasted tab or line break is a space, and direction marks are left out. Any other control character is printed as U+FFFD.
 - A change is saved within a moment, and again at any exit. If saving fails, the screen says so and it's tried again. If it still fails at the exit, the commission is printed, and the exit code is 1.
 - With no change, a saved commission or a folder that has gone is noticed only at the exit. Any file under the name commission.json counts as still there, so a hand edit isn't overwritten then.

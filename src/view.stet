@@ -24,6 +24,36 @@ pub fn show(edit app: App) {
     false
   })
 
+  var kept_rows: Size = 0
+  ui.with_size((columns, rows) => {
+    kept_rows = failed_save_rows(app, columns, rows)
+    ui.column(height: :fixed(rows - kept_rows), () => page(edit app, columns))
+  })
+
+  form_dialog(edit app)
+
+  // This has the bottom rows to itself, and is drawn last so that not even a form covers it.
+  if kept_rows > 0 {
+    ui.overlay(:bottom_left, width: :fill, height: :fixed(kept_rows), () => {
+      ui.text(app.warning, style: alarming)
+    })
+  }
+
+  app.record_version()
+}
+
+// The heading, and the smallest panel that the layout allows.
+const min_rows_above_standing = 4
+
+// "Not saved" always gets a row, but the rest of its reason gives way to the sheet's warning.
+fn failed_save_rows(app: App, columns: Size, rows: Size) -> Size {
+  if app.warning.is_empty() or rows == 0 { return 0 }
+  messages = sheet_warning_rows(app, columns) + rows_of(app.notice, columns)
+  others = min_rows_above_standing + standing_rows(app.job, columns) + messages
+  (rows - others).clamp(1, rows_of(app.warning, columns))
+}
+
+fn page(edit app: App, columns: Size) {
   heading(app.job)
   match copy app.page {
     :worksheet => worksheet(edit app)
@@ -33,8 +63,8 @@ pub fn show(edit app: App) {
   }
 
   if app.has_outdated_sheet {
-    standing(app.job, height: :fixed(standing_rows(app.job, screen_columns())))
-    sheet_warning(app)
+    standing(app.job, height: :fixed(standing_rows(app.job, columns)))
+    sheet_warning(app, columns)
   } else {
     standing(app.job)
     ui.separator()
@@ -42,14 +72,11 @@ pub fn show(edit app: App) {
 
   if app.page is not :suggestions(_) and is_typed('u', "undo") { app.undo() }
   if is_typed('q', "quit") { ui.quit() }
-  if not app.warning.is_empty() { ui.text(app.warning, style: alarming) }
   if not app.notice.is_empty() {
     ui.text(app.notice, style: Style { color: :cyan, bold: true })
   }
 
   ui.key_help()
-  form_dialog(edit app)
-  app.record_version()
 }
 
 fn is_typed(key: Char, help: Str) -> Bool { ui.is_pressed(:char(key), help: help) }
@@ -87,17 +114,18 @@ fn standing_rows(job: Commission, screen_width: Size) -> Size {
 // An empty text takes a row too.
 fn rows_of(text: Str, columns: Size) -> Size { max(tui.wrap([tui.Run { text }], columns).size, 1) }
 
-fn screen_columns() -> Size {
-  var width: Size = 0
-  ui.with_size(height: :fixed(0), (columns, _) => width = columns)
-  width
-}
+const outdated_sheet = "The proof sheet is out of date."
 
 // While a form is open this has just the separator's row, since a second one would push the total
 // up behind the form.
-fn sheet_warning(app: App) {
-  warning = tui.Run { text: "The proof sheet is out of date.", style: alarming }
-  ui.styled_text([warning], wraps: app.form is none)
+fn sheet_warning_rows(app: App, columns: Size) -> Size {
+  if app.form is none { rows_of(outdated_sheet, columns) } else { 1 }
+}
+
+fn sheet_warning(app: App, columns: Size) {
+  ui.column(height: :fixed(sheet_warning_rows(app, columns)), () => {
+    ui.styled_text([tui.Run { text: outdated_sheet, style: alarming }], wraps: app.form is none)
+  })
 }
 
 fn total_and_verdict(job: Commission) {
