@@ -891,3 +891,31 @@ test "suggestions tell apart adjustments of the same worth and reason" {
   expect desk.find()
     == stated.map(named => "beldetün tayyibetün {named} 2 changes {exact_with_six}")
 }
+
+const right = "\x1b[C"
+const left = "\x1b[D"
+
+// Two lines make the year, and they differ only in the last of their 60 words.
+fn sixty_places() -> Commission {
+  last: List<Str> = ["elif / first: be dal / second: elif he"]
+  commission_of(2779, List.filled(59, "be lam dal ye elif") + last)
+}
+
+test "Right and Left read a tall suggestion, and Enter uses it from its end" {
+  var desk = Desk(sixty_places()), endings = List<Text>()
+  desk.press("f")
+  for at in 0..2 {
+    start = desk.selected()
+    expect desk.shows("2 lines make the year") and desk.shows("… rows 1–13 of 16")
+    expect desk.shows("right read on") and desk.shows("left read back")
+    desk.press(right)
+    endings.push(desk.selected().split_text("be-lam-dal-ye-elif ").last() else "")
+    desk.press(left)
+    expect desk.selected() == start
+    desk.press("{right}\r")
+    expect endings[at].starts_with(desk.app.job.places[59].word().reading)
+    desk.press("uf{right}{down}")
+  }
+
+  expect endings.sorted() == ["first 1 change Total 2779 Exact", "second 1 change Total 2779 Exact"]
+}
