@@ -919,3 +919,61 @@ test "Right and Left read a tall suggestion, and Enter uses it from its end" {
 
   expect endings.sorted() == ["first 1 change Total 2779 Exact", "second 1 change Total 2779 Exact"]
 }
+
+// Presses the key until the screen stops changing, and returns what was selected on each screen,
+// without its spaces.
+fn Desk.read_by(edit self, key: Str) -> List<Text> {
+  var pages = List<Text>()
+  loop {
+    before = @render().text()
+    pages.push(@selected().replace(" ", ""))
+    @press(key)
+    if @render().text() == before { return pages }
+  }
+}
+
+// The pages follow on from each other, except that the last may repeat some of the one before.
+fn are_all_of(pages: [Text], whole: Str) -> Bool {
+  (start, end) = (pages[..pages.size - 1].join(""), pages[pages.size - 1])
+  whole.starts_with(start) and whole.ends_with(end) and start.size + end.size >= whole.size
+}
+
+fn check_readable(job: Commission, columns: Int, rows: Int) {
+  var desk = Desk(job)
+  _ = desk.shown_at(columns, rows, "f")
+  :suggestions(found) = copy desk.app.page else panic("it didn't search")
+  for line in found.lines {
+    changes = model.changes(job, line).with_noun("change", "changes")
+    stated = if job.adjustments.entered.is_empty() { "" } else { model.shown_adjustment(line) }
+    whole = "{phrases.line(line)}{stated}{changes}{expected_total(line)}".replace(" ", "")
+    title = Text(desk.render().text().lines()[1])
+    pages = desk.read_by(right)
+    expect are_all_of(pages, whole)
+      or are_all_of(pages, summary(job, found).replace(" ", "") + whole)
+    if columns >= 8 { expect title.contains("←→") == (pages.size > 1) }
+    expect desk.read_by(left).last() == pages[0]
+    desk.press("{right}{down}")
+  }
+}
+
+// From 4 by 4, the panel has a row inside it, and a column beside its scroll bar.
+type Columns = Int where 4 <= it <= 120
+type Rows = Int where 4 <= it <= 40
+type WordCount = Int where 0 <= it <= 12
+
+test "all of each suggestion can be read on a screen of any size" (
+  columns: Columns,
+  rows: Rows,
+  words: WordCount,
+  reason_words: WordCount?,
+) {
+  last: List<Str> = ["elif / cim"]
+  var job = commission_of(421 * words + 2, List.filled(words, "tayyibetün: tı ye be te") + last)
+  if reason_words is some(count) { job = stating(job, :number(1), "geldi ".repeat(count)) }
+  check_readable(job, columns, rows)
+}
+
+test "so can a tall one between short ones" {
+  job = commission_of(2, ["be / {"uzun ".repeat(60)}: elif elif / pe"])
+  check_readable(job, each(20, 80), each(4..=24))
+}
