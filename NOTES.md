@@ -45,6 +45,7 @@ There are none.
 - A form refuses a word that has the letters and the reading of another in its place, with readings compared in that same way. A form that leaves its word as it was is accepted. Repeats in a saved commission are kept, and the search counts each as a choice.
 - When a form is refused, the cursor goes to the end of the field that's wrong, or of the first if both are. For a repeat, that's Letters or Amount.
 - A screen that's too small cuts text off with an ellipsis. If it cuts a verdict short, the total before it still shows the adjustment.
+- Right and Left move through a tall suggestion a panel at a time, and selecting one starts at its top. If the search's summary would leave it no row, the summary scrolls with it. Its total stays on one row with the adjustment, unless the panel is too narrow for them.
 - Undo goes back as far as the start of this run.
 - A proof sheet can be saved for any line, and says if it isn't exact. It changes only when `p` is pressed, which replaces the last one. It doesn't list unused alternatives or adjustments.
 - On the proof sheet, a spelled adjustment's letters follow the words, marked "(added)" or "(subtracted)". They have no running total, so that column ends at the line's own sum.

@@ -17,6 +17,8 @@ pub data App {
   letter_row: Size = 0,
   adjustment_row: Size = 0,
   suggestion_row: Size = 0,
+  // How many rows of the selected suggestion have been scrolled past.
+  suggestion_scroll: Size = 0,
   form: Form? = none,
   // What came of the last key, if that isn't plain to see.
   notice: Text = "",
@@ -179,7 +181,12 @@ pub fn App.find_suggestions(edit self) {
   }
 
   @page = :suggestions(Frozen.of(found))
-  @suggestion_row = 0
+  @select_suggestion(0)
+}
+
+pub fn App.select_suggestion(edit self, row: Size) {
+  @suggestion_row = row
+  @suggestion_scroll = 0
 }
 
 pub fn App.accept(edit self, line: Commission) {

@@ -1,18 +1,67 @@
 // The page that lists what a search found.
 part of view
 
-fn suggestion_list(edit app: App, found: Suggestions) {
-  lines = found.lines
-  ui.panel("Suggestions", height: :fill, () => {
-    ui.text(summary(app.job, found))
-    ui.separator()
-    app.suggestion_row = ui.list("suggestions", lines.size, app.suggestion_row, row => {
-      suggestion(app.job, lines[row])
-    })
-  })
+// This page wraps its own text, so that it can show some rows of a suggestion that's too tall.
+type TextRow = List<tui.Run>
 
-  if ui.is_pressed(:enter, help: "use this line") { app.accept(lines[app.suggestion_row]) }
+fn suggestion_list(edit app: App, found: Suggestions, columns: Size) {
+  if ui.is_pressed(:enter, help: "use this line") { app.accept(found.lines[app.suggestion_row]) }
   if ui.is_pressed(:escape, help: "back") { app.page = :worksheet }
+
+  // The panel's title depends on its height, so that's measured beside it.
+  ui.row(height: :fill, () => {
+    var rows: Size = 0
+    ui.with_size(width: :fixed(0), (_, height) => rows = height)
+    suggestion_panel(edit app, found, max(columns - 2, 1), max(rows - 2, 1))
+  })
+}
+
+// `columns` and `rows` are those inside the border.
+fn suggestion_panel(edit app: App, found: Suggestions, columns: Size, rows: Size) {
+  list_columns = max(columns - 1, 1)  // The last is for the scroll bar.
+  summary_rows = wrapped(summary(app.job, found), Style {}, list_columns)
+  has_header = rows > summary_rows.size + 1
+  room = if has_header { rows - summary_rows.size - 1 } else { rows }
+
+  // A summary that would leave no room scrolls with the selected suggestion.
+  var selected = suggestion(app.job, found.lines[app.suggestion_row], list_columns)
+  if not has_header { selected = summary_rows + selected }
+  first = scroll_by_keys(edit app.suggestion_scroll, selected.size, room)
+  end = min(first + room, selected.size)
+  title = suggestions_title(first, end, selected.size, columns)
+  ui.panel(title, width: :fill, height: :fill, () => {
+    if has_header {
+      draw_rows(summary_rows)
+      ui.separator()
+    }
+
+    next = ui.list("suggestions", found.lines.size, app.suggestion_row, at => {
+      if at == app.suggestion_row {
+        draw_rows(selected[first..end])
+      } else {
+        draw_rows(suggestion(app.job, found.lines[at], list_columns))
+      }
+    })
+
+    if next != app.suggestion_row { app.select_suggestion(next) }
+  })
+}
+
+// Returns the first row to show of a text that has `height` rows, when there's room for fewer.
+fn scroll_by_keys(edit scroll: Size, height: Size, room: Size) -> Size {
+  if height <= room { return 0 }
+  last = height - room
+  if ui.is_pressed(:right, help: "read on") { scroll = min(scroll + room, last) }
+  if ui.is_pressed(:left, help: "read back") { scroll = max(min(scroll, last) - room, 0) }
+  min(scroll, last)
+}
+
+// This names the keys too, since a small screen cuts off the list of them.
+fn suggestions_title(first: Size, end: Size, height: Size, columns: Size) -> Text {
+  if end - first == height { return "Suggestions" }
+  position = "←→ … rows {first + 1}–{end} of {height}"
+  full = "Suggestions {position}"
+  if full.char_count() + 2 <= columns { full } else { position }
 }
 
 fn summary(job: Commission, found: Suggestions) -> Text {
@@ -38,18 +87,44 @@ fn summary(job: Commission, found: Suggestions) -> Text {
   text
 }
 
-fn suggestion(job: Commission, line: Commission) {
+fn suggestion(job: Commission, line: Commission, columns: Size) -> List<TextRow> {
   changed = List.filled_by(line.places.size, at => line.places[at].chosen != job.places[at].chosen)
-  ui.styled_text(marked_words(line, changed))
   is_other_row = line.adjustments.row_in_use != job.adjustments.row_in_use
+  changes =
+    (changed + [is_other_row]).count(is_changed => is_changed).with_noun("change", "changes")
+
+  // The details are indented, unless that would part a total from its adjustment.
+  label = "  {changes}  "
+  is_indented = "{label}Total {phrases.total(line)}".size <= columns
+
+  var rows = tui.wrap(marked_words(line, changed), columns)
   if job.adjustments.entered.size > 0 {
-    ui.column(padding: (2, 0), () => ui.text(phrases.adjustment(line), style: marked(is_other_row)))
+    indent = if is_indented { "  " } else { "" }
+    rows += wrapped(phrases.adjustment(line), marked(is_other_row), columns, indent)
   }
 
-  changes = (changed + [is_other_row]).count(is_changed => is_changed)
-  ui.row(gap: 2, padding: (2, 0), () => {
-    ui.label(changes.with_noun("change", "changes"), style: muted)
-    ui.column(width: :fill, () => total_and_verdict(line))
+  if not is_indented { rows += wrapped(changes, muted, columns) }
+  lead: Str = if is_indented { label } else { "" }
+  total = total_and_verdict_text(line, columns - lead.size)
+  rows + wrapped(total, verdict_style(line), columns, lead)
+}
+
+// The first row begins with `lead`, and the others are indented as far.
+fn wrapped(text: Str, style: Style, columns: Size, lead: Str = "") -> List<TextRow> {
+  var rows = tui.wrap([tui.Run { text, style }], columns - lead.size)
+  for at, edit row in rows {
+    row.insert(0, tui.Run {
+      text: if at == 0 { lead } else { " ".repeat(lead.size) },
+      style: muted,
+    })
+  }
+
+  rows
+}
+
+fn draw_rows(rows: [TextRow]) {
+  ui.canvas(height: :fixed(rows.size), (edit frame) => {
+    for at, row in rows { frame.put_row(0, at, row) }
   })
 }
 

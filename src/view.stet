@@ -59,7 +59,7 @@ fn page(edit app: App, columns: Size) {
     :worksheet => worksheet(edit app)
     :values => value_table(edit app)
     :adjustments => adjustment_list(edit app)
-    :suggestions(found) => suggestion_list(edit app, found)
+    :suggestions(found) => suggestion_list(edit app, found, columns)
   }
 
   if app.has_outdated_sheet {

@@ -920,15 +920,15 @@ test "Right and Left read a tall suggestion, and Enter uses it from its end" {
   expect endings.sorted() == ["first 1 change Total 2779 Exact", "second 1 change Total 2779 Exact"]
 }
 
-// Presses the key until the screen stops changing, and returns what was selected on each screen,
+// Presses the key until it scrolls no further, and returns what was selected on each screen,
 // without its spaces.
 fn Desk.read_by(edit self, key: Str) -> List<Text> {
   var pages = List<Text>()
   loop {
-    before = @render().text()
+    before = @app.suggestion_scroll
     pages.push(@selected().replace(" ", ""))
     @press(key)
-    if @render().text() == before { return pages }
+    if @app.suggestion_scroll == before { return pages }
   }
 }
 
