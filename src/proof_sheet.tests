@@ -1,8 +1,10 @@
+import arrays
 import ./adjustments { Amount, Number, Sign }
 import ./commission { Place, Year }
 import ./letters { Name, Value }
 import ./model
 import ./samples { commission_of, conquest, minus, ninth_of_march, plus, stating }
+import ./viewer { LineDirection }
 
 test "a whole sheet" {
   job = Commission { ..conquest(), client: "Ayşe Hanım", year: 860 }
@@ -53,6 +55,11 @@ test "a sheet with anything else in its date's place is out of date" {
     each("\n", "Issued\n", "Result  Exact\n", "Issued 31 April 2027\n", "\n{line}", line + line)
   expect saved_as(render(conquest(), ninth_of_march).replace(line, other))
     .is_out_of_date(conquest())
+}
+
+// The text without the marks that a sheet may add.
+fn unmarked(text: Str) -> Text {
+  text.replace("\u{200e}", "").replace("\u{2068}", "").replace("\u{2069}", "")
 }
 
 fn cells(job: Commission) -> List<List<Text>> {
@@ -139,6 +146,60 @@ test "free text prints as it looks, wherever it is on the sheet" (choices: List<
   seen = "<{pieces.map(piece => piece.1).join("")}>"
   expect sheet_with(pasted) == sheet_with(seen)
   expect sheet_with(pasted).count(seen) == 4  // The reading is in the heading too.
+}
+
+// Latin, digits, punctuation, an Arabic vowel sign and comma, a Persian digit and a byte order
+// mark.
+const plain_pieces: List<Text> = ["â", "a b", "7", "!", "\u{64e}", "\u{60c}", "\u{6f4}", "\u{feff}"]
+
+// Arabic letters, words, a digit and a ligature, and then Hebrew and Old Turkic.
+const turning_pieces: List<Text> = [
+  "\u{628}",
+  "\u{62f} \u{6ad}",
+  "\u{663}",
+  "\u{fefb}",
+  "\u{5d0}",
+  "\u{10c00}",
+]
+
+type Choices = List<u8> where 1 <= it.size <= 3
+
+// A sheet with drawn text in every cell that she can write in. The last letter is unknown.
+fn sheet_of(choices: [Choices; 5], pieces: [Text]) -> Text {
+  [client, reading, reason, known, unknown] =
+    arrays.map(choices, drawn => drawn.map(choice => pieces[choice % pieces.size]).join(""))
+  job = Commission {
+    client,
+    values: Map.of_pairs<Name, Value>([(known, 30), ("be", 2)]),
+    places: [
+      Place { words: [Word { reading, letters: [known, "be"] }] },
+      Place { words: [Word { reading, letters: ["be", known] }] },
+      Place { words: [Word { letters: [known, unknown] }] },
+    ],
+  }
+
+  render(stating(job, :spelled(:minus, [known]), reason), ninth_of_march)
+}
+
+test "in any script, a viewer leaves each cell in its place, and orders it as it would alone" (
+  choices: [Choices; 5],
+) {
+  for line in sheet_of(choices, plain_pieces + turning_pieces).lines() {
+    in_place = unmarked(line).split_text("  ").map(padded => {
+      cell = padded.trim_start()
+      " ".repeat(padded.size - cell.size) + viewer.view(cell, :guessed)
+    })
+
+    for direction in LineDirection.all {
+      expect viewer.view(line, direction) == in_place.join("  ")
+    }
+  }
+}
+
+test "a sheet with no right-to-left text has no marks" (choices: [Choices; 5]) {
+  for sheet in [sheet_of(choices, plain_pieces), sheet_with("sene \u{668}\u{665}\u{667}")] {
+    expect sheet == unmarked(sheet)
+  }
 }
 
 type Values = List<Value> where 1 <= it.size <= 6
