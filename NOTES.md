@@ -19,6 +19,8 @@ There are none.
 13. A sheet that I save bears the day on which I saved it.
 14. The date never changes a letter's value, a total or a verdict.
 15. A window never changes another commission's files.
+16. On the proof sheet, each letter and number is under its own heading, in any script.
+17. I can read the whole of a suggestion before I use it.
 
 ## Other rules
 - Letter names are separated by spaces or commas. Capitals are lowered as in Turkish, so `ELİF` is elif and `TI` is tı. Invisible characters, which a paste may bring, are dropped. Accents count, and a near spelling is an unknown letter, never a guess.
@@ -54,7 +56,8 @@ There are none.
 - The sheet is out of date if any other byte differs from what `p` would save now, if its date isn't written as `p` writes one, or if it can't be read. With no sheet there's no warning. A change to it from outside may not be noticed until the next start.
 - A failed `p` leaves the warning. The exception, by rule 8, is a save that fails after the new sheet is already in the folder.
 - On a small screen, the sheet's warning gives way to the total, the verdict and the adjustment. Everything gives way to "Not saved", which is at the very bottom, even over a form. Its reason is cut to one row before it would push out the sheet's warning.
-- On the proof sheet, a pasted tab or line break is a space, and direction marks are left out. Any other control character is printed as U+FFFD.
+- On the proof sheet, a pasted tab or line break is a space, and pasted direction marks are left out. Any other control character is printed as U+FFFD.
+- Each cell of the sheet reads in the direction of its first letter, so a Line of mixed scripts goes the way of its first word. Arabic digits, such as ٣, bring the sheet's marks by themselves only if the next cell doesn't begin with a letter.
 - A change is saved within a moment, and again at any exit. If saving fails, the screen says so and it's tried again. If it still fails at the exit, the commission is printed, and the exit code is 1.
 - With no change, a saved commission or a folder that has gone is noticed only at the exit. Any file under the name commission.json counts as still there, so a hand edit isn't overwritten then.
 - One window at a time can have a commission open.

@@ -1,6 +1,7 @@
 // The sheet that shows the client what each letter contributes.
 import unicode
 import ./commission { Commission, Word, has_letter_total, is_countable, is_exact, line_worth }
+import ./direction
 import ./issue_date { IssueDate }
 import ./letters { ValueTable, knows_all, worth }
 import ./phrases
@@ -179,18 +180,26 @@ fn adjustment_rows(job: Commission) -> List<Row> {
   rows
 }
 
+// The sheet's own direction marks go in last, since `format_table` wouldn't let them through.
 fn aligned(rows: [Row], alignments: [unicode.Align]) -> Text {
-  unicode.format_table(rows.map(row => row.map(cell => printable(cell))), alignments)
+  printed = rows.map(row => row.map(cell => printable(cell)))
+  var text = ""
+  for at, line in unicode.format_table(printed, alignments).lines() {
+    text.add("{direction.keep_in_order(line, printed[at])}\n")
+  }
+
+  text
 }
 
 // Pasted text may have tabs, line breaks or direction marks, which could make the sheet seem to say
-// something else. `format_table` would print U+FFFD for them, as it does for other controls.
+// something else. `format_table` prints the result just as it is.
 fn printable(cell: Str) -> Text {
   var text = ""
   for char in cell.chars {
-    is_direction_mark = char.is_unsafe_to_print() and unicode.is_default_ignorable(char)
+    is_unsafe = char.is_unsafe_to_print()
+    is_direction_mark = is_unsafe and unicode.is_default_ignorable(char)
     if not is_direction_mark {
-      text.push_char(if char.is_space() { ' ' } else { char })
+      text.push_char(if char.is_space() { ' ' } else if is_unsafe { '\u{fffd}' } else { char })
     }
   }
 

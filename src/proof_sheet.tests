@@ -107,7 +107,13 @@ test "a pasted name or reading prints cleanly" {
   var job = Commission { ..conquest(), client: "\u{200e}Ayşe\tHanım" }
   job.places[0].words[0].reading = "\u{202b}بلدة\u{202c}"
   expect cells(job).has(["Client", "Ayşe", "Hanım"])
-  expect cells(job).has(["Line", "بلدة", "tayyibetün"])
+  expect cells(job).has(["\u{200e}Line", "\u{2068}بلدة", "tayyibetün\u{2069}"])
+}
+
+test "a pasted direction mark doesn't bring the sheet's own" {
+  var job = conquest()
+  job.places[0].words[0].reading = "\u{202e}beldetün"
+  expect render(job, ninth_of_march) == render(conquest(), ninth_of_march)
 }
 
 // Pieces of pasted text, and what the client should see of each. A joiner or a non-joiner is
