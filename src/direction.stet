@@ -5,21 +5,19 @@ const left_to_right_mark = "\u{200e}"
 const first_strong_isolate = "\u{2068}"
 const end_of_isolate = "\u{2069}"
 
-// Returns the line, which has these cells in order, with any invisible marks that it needs. The
-// first makes it run from left to right. A cell that could turn others round is then isolated, and
-// reads in the direction of its own first letter.
-pub fn keep_in_order(line: Str, cells: [Text]) -> Text {
-  if not needs_marks(cells) { return line }
-  var marked = Text(left_to_right_mark), rest = line
-  for cell in cells.filter(cell => not cell.is_empty()) {
-    (gap, some(after)) = rest.cut_text(cell) else panic("the cell isn't in its line")
-    is_plain = cell.chars.all(char => kind_of(char) is :plain)
-    marked.add(gap)
-    marked.add(if is_plain { cell } else { "{first_strong_isolate}{cell}{end_of_isolate}" })
-    rest = after
-  }
+// Returns a row's cells with any marks that they need, which take no room. The first makes the line
+// run from left to right. A cell that could turn others round is then isolated, and reads in the
+// direction of its own first letter.
+pub fn keep_in_order(cells: [Text]) -> List<Text> {
+  if not needs_marks(cells) { return cells }
+  List.filled_by(cells.size, at => {
+    "{if at == 0 { left_to_right_mark } else { "" }}{isolated(cells[at])}"
+  })
+}
 
-  marked + rest
+fn isolated(cell: Str) -> Text {
+  if cell.chars.all(char => kind_of(char) is :plain) { return cell }
+  "{first_strong_isolate}{cell}{end_of_isolate}"
 }
 
 // An Arabic number runs from left to right, but can change places with what follows it, unless

@@ -180,19 +180,35 @@ fn adjustment_rows(job: Commission) -> List<Row> {
   rows
 }
 
-// The sheet's own direction marks go in last, since `format_table` wouldn't let them through.
+// This lays rows out as `unicode.format_table` does, which wouldn't let the sheet's own direction
+// marks through.
 fn aligned(rows: [Row], alignments: [unicode.Align]) -> Text {
-  printed = rows.map(row => row.map(cell => printable(cell)))
+  printed = rows.map(row => direction.keep_in_order(row.map(cell => printable(cell))))
+  widths = List.filled_by(alignments.size, column => {
+    printed.map(row => unicode.display_width(row.get(column) else "")).max() else 0
+  })
+
   var text = ""
-  for at, line in unicode.format_table(printed, alignments).lines() {
-    text.add("{direction.keep_in_order(line, printed[at])}\n")
+  for row in printed {
+    // Padding is held back until a cell follows it, so that no line ends in any.
+    var padding = ""
+    for column, width in widths {
+      cell = row.get(column) else break
+      spare = " ".repeat(width - unicode.display_width(cell))
+      if alignments[column] is :right { padding += spare }
+      if not cell.is_empty() { text += replace(edit padding, "") + cell }
+      if alignments[column] is :left { padding += spare }
+      padding += "  "
+    }
+
+    text.push('\n')
   }
 
   text
 }
 
 // Pasted text may have tabs, line breaks or direction marks, which could make the sheet seem to say
-// something else. `format_table` prints the result just as it is.
+// something else. Any other control character is printed as U+FFFD.
 fn printable(cell: Str) -> Text {
   var text = ""
   for char in cell.chars {
