@@ -41,6 +41,11 @@ pub fn OwnFolder.check_in_place(self) {
 }
 
 pub fn OwnFolder.save(self, file: OwnFile, contents: [u8]) {
+  claim before io.save(_, written) { written == contents and OwnFolder.check_in_place returned _ }
+  claim before io.Folder.save(_, _, written) {
+    written == contents and OwnFolder.check_in_place returned _
+  }
+
   @check_in_place()
 
   // Saving through the open folder is safe even if its name is taken after that check. But only a
