@@ -1,4 +1,3 @@
-import arrays
 import ./adjustments { Amount, Number, Sign }
 import ./commission { Place, Year }
 import ./letters { Name, Value }
@@ -172,8 +171,8 @@ type Choices = List<u8> where 1 <= it.size <= 3
 
 // A sheet with drawn text in every cell that she can write in. The last letter is unknown.
 fn sheet_of(choices: [Choices; 5], pieces: [Text]) -> Text {
-  [client, reading, reason, known, unknown] =
-    arrays.map(choices, drawn => drawn.map(choice => pieces[choice % pieces.size]).join(""))
+  texts = choices[..].map(drawn => drawn.map(choice => pieces[choice % pieces.size]).join(""))
+  [client, reading, reason, known, unknown] = texts[..] else panic("there are five texts")
   job = Commission {
     client,
     values: Map.of_pairs<Name, Value>([(known, 30), ("be", 2)]),
