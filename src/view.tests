@@ -420,7 +420,12 @@ fn Desk.check_screen(edit self) {
   if @app.form is none {
     expect squeezed(@render().text()).contains("{expected_total(job)} ─")
     expect @shows(model.shown_adjustment(job))
-    expect @shows("Stated") == (model.stated(job) is not none)
+
+    // A suggestion may state another adjustment, so on that page only what's below the panel
+    // counts.
+    shown = @render().text()
+    own: Str = if @app.page is :suggestions(_) { shown.cut_text("╯").1 else shown } else { shown }
+    expect own.contains("Stated") == (model.stated(job) is not none)
   }
 }
 
@@ -976,4 +981,12 @@ test "all of each suggestion can be read on a screen of any size" (
 test "so can a tall one between short ones" {
   job = commission_of(2, ["be / {"uzun ".repeat(60)}: elif elif / pe"])
   check_readable(job, each(20, 80), each(4..=24))
+}
+
+test "a suggestion states its own adjustment while the commission uses none" {
+  var desk = Desk(commission_of(6, ["elif / cim / hemze", "!be / dal", "elif / cim"]))
+  desk.press("tn+be\r\r{escape}")
+  desk.press("f{down}")
+  expect desk.shows("Stated addition of 2 (be)")
+  desk.check_screen()
 }
