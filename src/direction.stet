@@ -42,6 +42,7 @@ fn starts_with_letter(text: Str) -> Bool {
 type Kind = right_to_left | arabic_number | plain
 
 fn kind_of(char: Char) -> Kind {
+  if unicode.category(char) is :nonspacing_mark { return :plain }
   match Int(char) {
     0x600..=0x605 | 0x660..=0x669 | 0x66b..=0x66c | 0x6dd | 0x890..=0x891 | 0x8e2 => :arabic_number
     0x10d30..=0x10d39 | 0x10e60..=0x10e7e => :arabic_number
@@ -52,12 +53,8 @@ fn kind_of(char: Char) -> Kind {
     0x1091f | 0x10b39..=0x10b3f | 0x1eef0..=0x1eef1 => :plain
 
     // The blocks that Unicode sets aside for right-to-left scripts, including future ones.
-    0x590..=0x8ff | 0xfb1d..=0xfdfc | 0xfe70..=0xfefe | 0x10800..=0x10fff
-      | 0x1e800..=0x1efff => if unicode.category(char) is :nonspacing_mark {
-        :plain
-      } else {
-        :right_to_left
-      }
+    0x590..=0x8ff | 0xfb1d..=0xfdfc | 0xfe70..=0xfefe => :right_to_left
+    0x10800..=0x10fff | 0x1e800..=0x1efff => :right_to_left
     else => :plain
   }
 }

@@ -42,7 +42,7 @@ pub fn show(edit app: App) {
   app.record_version()
 }
 
-// The heading, and the smallest panel that the layout allows.
+// The heading, and a panel with one row inside it.
 const min_rows_above_standing = 4
 
 // "Not saved" always gets a row, but the rest of its reason gives way to the sheet's warning.
