@@ -4,6 +4,7 @@ import io
 import json
 import server/scenarios { HostProcess, main_host, read_file }
 import ./commission { Commission }
+import ./keys { ctrl_c }
 import ./main
 import ./samples { commission_of }
 import ./sessions { open_window, press, quit, saved_job, screen, settle, warns_after }
@@ -219,7 +220,7 @@ test "after any exit the commission is in her folder or printed, and isn't rewri
     if is_changed { press(window, "l", "locked") }
     match exit {
       :by_q => window.type_text("q")
-      :by_ctrl_c => window.type_text("\x03")
+      :by_ctrl_c => window.type_text(ctrl_c)
       :by_sigterm => window.signal(:term)
       :by_hangup => window.signal(:hup)
     }

@@ -4,6 +4,7 @@ import system { FakeDisk, FakeEnv, FakeLog, FakeStdin, FakeStdout }
 import tasks
 import time
 import unix { FakeTerminal }
+import ./keys { ctrl_c }
 import ./proof_sheet
 import ./samples { commission_of, conquest, stating }
 
@@ -52,7 +53,7 @@ test "it says so if the proof sheet can't be saved" {
 
 test "Ctrl-C isn't a success, but keeps the work" {
   run_as_written()
-  Stdin.after(1s, "{conquest_keys}\x03")
+  Stdin.after(1s, "{conquest_keys}{ctrl_c}")
   expect main() == 130 and storage.load("fetih") == conquest()
 }
 

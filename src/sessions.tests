@@ -12,6 +12,7 @@ import server/scenarios {
 }
 import ./commission { Commission }
 import ./issue_date { IssueDate }
+import ./keys { backspace, clear, down, end, escape, home, up }
 import ./main
 import ./phrases
 import ./proof_sheet
@@ -87,8 +88,6 @@ test "whatever fails, the folder holds a whole version, and the last after a cle
   })
 }
 
-const down = "\x1b[B"
-const escape = "\x1b"
 const sheet_file = "job/proof-sheet.txt"
 
 // Types the keys, and gives the program time to draw and to save.
@@ -120,13 +119,13 @@ test "every page warns of an outdated sheet, until the change is undone" with sc
   scenarios.run(main.main, autostart: false, () => {
     window = after_example()
     sheet = read_file(sheet_file)
-    expect warns_after(window, "y\x7f8\r\r") and warns_after(window, down)
+    expect warns_after(window, "y{backspace}8\r\r") and warns_after(window, down)
     expect warns_after(window, "v") and screen(window).contains("Your value table")
     settle(window, escape)
     expect warns_after(window, "f") and screen(window).contains("Suggestions")
     settle(window, escape)
     expect not warns_after(window, "u")
-    expect warns_after(window, "y\x7f8\r\r") and not warns_after(window, "y\x7f7\r\r")
+    expect warns_after(window, "y{backspace}8\r\r") and not warns_after(window, "y{backspace}7\r\r")
     expect read_file(sheet_file) == sheet
   })
 }
@@ -134,7 +133,7 @@ test "every page warns of an outdated sheet, until the change is undone" with sc
 test "the warning outlasts quitting, until the sheet is saved or deleted" with scenarios {
   scenarios.run(main.main, autostart: false, () => {
     first = after_example()
-    settle(first, "y\x7f8\r\r")
+    settle(first, "y{backspace}8\r\r")
     quit(first)
 
     second = open_window()
@@ -143,7 +142,7 @@ test "the warning outlasts quitting, until the sheet is saved or deleted" with s
     quit(second)
 
     third = open_window()
-    expect not warns_after(third, "") and warns_after(third, "y\x7f9\r\r")
+    expect not warns_after(third, "") and warns_after(third, "y{backspace}9\r\r")
     quit(third)
 
     scenarios.remove_file(sheet_file)
@@ -155,13 +154,12 @@ test "the warning outlasts quitting, until the sheet is saved or deleted" with s
 test "only a change that would be on the sheet brings the warning" with scenarios {
   scenarios.run(main.main, autostart: false, () => {
     window = after_example()
-    (home, up) = ("\x1b[H", "\x1b[A")
     expect not warns_after(window, "l{home}adal elif re\rdâr\r")
     expect not screen(window).contains("locked") and screen(window).contains("dâr")
-    expect not warns_after(window, "v{down.repeat(27)}e\r\x15999\r")
+    expect not warns_after(window, "v{down.repeat(27)}e\r{clear}999\r")
     expect screen(window).lines().any(row => row.contains("gayın") and row.contains("999"))
 
-    expect warns_after(window, "{up.repeat(26)}e\r\x7f3\r") and not warns_after(window, "u")
+    expect warns_after(window, "{up.repeat(26)}e\r{backspace}3\r") and not warns_after(window, "u")
     settle(window, escape)
     for keys in ["y\rAyşe\r", "{home}\r", "++3\r\r"] {
       expect warns_after(window, keys) and not warns_after(window, "u")
@@ -172,7 +170,7 @@ test "only a change that would be on the sheet brings the warning" with scenario
 test "a failed p leaves the warning" with scenarios {
   scenarios.run(main.main, autostart: false, () => {
     window = after_example()
-    settle(window, "y\x7f8\r\r")
+    settle(window, "y{backspace}8\r\r")
     main_host().edit_disk(disk => disk.free_bytes = 0)
     expect warns_after(window, "p") and screen(window).contains("The proof sheet wasn't saved")
     expect not warns_after(window, "u")
@@ -190,22 +188,22 @@ test "a sheet that can't be read is out of date, and the commission opens" with 
 
 // Each of these starts and ends on the worksheet. Some are on the sheet, and some aren't.
 table Edit     | keys: Str {
-  year_857     | "y\x15857\r\r"
-  year_858     | "y\x15858\r\r"
-  client       | "y\r\x15Ayşe\r"
-  amount       | "+\x15+1\r\r\x1b"
-  reason       | "+\r\x15elif\r\x1b"
+  year_857     | "y{clear}857\r\r"
+  year_858     | "y{clear}858\r\r"
+  client       | "y\r{clear}Ayşe\r"
+  amount       | "+{clear}+1\r\r{escape}"
+  reason       | "+\r{clear}elif\r{escape}"
   reading      | "e\r!\r"
-  alternative  | "adal elif re\r\r\x1b"
-  use_first    | "\x1b[H\r"
+  alternative  | "adal elif re\r\r{escape}"
+  use_first    | "{home}\r"
   lock         | "l"
   remove       | "x"
-  value        | "v\x1b[H\x1b[Be\r\x153\r\x1b"
-  unused_value | "v\x1b[He\r\x159\r\x1b"
+  value        | "v{home}{down}e\r{clear}3\r{escape}"
+  unused_value | "v{home}e\r{clear}9\r{escape}"
   suggestion   | "f\r"
-  spelled      | "+\x15-be elif\r\r\x1b"
-  listed       | "tn+he\r\r\x1b\x1b"
-  use_last_row | "t\x1b[F\r\x1b"
+  spelled      | "+{clear}-be elif\r\r{escape}"
+  listed       | "tn+he\r\r{escape}{escape}"
+  use_last_row | "t{end}\r{escape}"
 }
 
 type Tampering = nothing | deleted | emptied | not_text | added_to
@@ -312,9 +310,10 @@ test "the sheet follows the letters of the adjustment in use, and no other row" 
     expect sheet.contains("Letters     857\n") and sheet.contains("Total       857 + 6 = 863\n")
     expect not sheet.contains("üçler") and not sheet.contains("dîv")
 
-    expect not warns_after(window, "t{down}{down}e\x7f7\r\r") and screen(window).contains("○ -7")
+    expect not warns_after(window, "t{down}{down}e{backspace}7\r\r")
+      and screen(window).contains("○ -7")
     settle(window, escape)
-    expect warns_after(window, "v{down.repeat(4)}e\r\x157\r")
+    expect warns_after(window, "v{down.repeat(4)}e\r{clear}7\r")
     expect screen(window).contains("857 + 8 = 865") and screen(window).contains(": 2 over")
     press(window, "x", "No total, since the table has no value for he")
   })
@@ -345,7 +344,7 @@ test "an older commission has its adjustment listed and in use, and its sheet is
     expect screen(window).contains("● +1") and screen(window).count("○") == 1
 
     settle(window, escape)
-    press(window, "+\x15\r\rt", "● No addition or subtraction")
+    press(window, "+{clear}\r\rt", "● No addition or subtraction")
     expect not screen(window).contains("○")
   })
 }
@@ -465,7 +464,7 @@ test "weeks later the sheet isn't out of date, and only p gives it a new day" wi
     set_clock("2027-04-20T14:00:00+03:00")
     window = open_window()
     expect not warns_after(window, "")
-    expect warns_after(window, "y\x7f8\r\r") and not warns_after(window, "u")
+    expect warns_after(window, "y{backspace}8\r\r") and not warns_after(window, "u")
     expect read_file(sheet_file) == sheet
     expect print_sheet(window)[1] == "Issued 20 April 2027"
   })

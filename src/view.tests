@@ -2,14 +2,12 @@
 import unicode
 import ./adjustments { Adjustment, Adjustments, Number }
 import ./commission { Place, Word }
+import ./keys { backspace, clear, down, end, escape, home, left, right, up }
 import ./model
 import ./proof_sheet
 import ./samples {
   SimilarWord, SimilarWords, commission_of, conquest, stating, with_three_adjustments,
 }
-
-const down = "\x1b[B"
-const escape = "\x1b"
 
 type Desk { app: App, session: ui.Session }
 
@@ -95,7 +93,7 @@ test "a word with no letters is refused, and the form stays open" {
 
 test "e edits the selected word" {
   var desk = Desk(conquest())
-  desk.press("e\x7f\x7fhe\r\x7f\x7f\x7f\r")
+  desk.press("e{backspace.repeat(2)}he\r{backspace.repeat(3)}\r")
   expect desk.shows("● belde be 2 + lam 30 + dal 4 + he 5 41 41")
 }
 
@@ -135,7 +133,7 @@ test "an adjustment is shown until it's taken away" {
   desk.press("+3\rüçler geldi\r")
   expect desk.shows("Stated addition of 3: üçler geldi")
   expect desk.shows("Total 857 + 3 = 860 Exact, with a stated addition of 3")
-  desk.press("+\x7f\x7f\r\r")
+  desk.press("+{backspace.repeat(2)}\r\r")
   expect desk.shows("No addition or subtraction") and desk.shows("Total 857 Not exact: 3 short")
 }
 
@@ -238,7 +236,7 @@ const any_keys: List<Text> = [
   "\r \r",
   "\t",
   down,
-  "\x1b[A",
+  up,
   escape,
   "b e",
   "3",
@@ -644,8 +642,6 @@ test "a suggestion shows a word's letters just when its name leaves them in doub
   }
 }
 
-// Ctrl-U empties a field.
-const clear = "\x15"
 const repeat_refusal = "That place already has this word."
 const two_cities = "şehr: şın he re / beldetün: be lam dal te"
 
@@ -661,8 +657,6 @@ test "the same letters may have another reading, and the same word another place
   desk.press("aşın he re\rşehir\rnşın he re\rşehr\r")
   expect desk.app.job == commission_of(857, ["{two_cities} / şehir: şın he re", "şehr: şın he re"])
 }
-
-const backspace = "\x7f"
 
 test "a refused year or amount is corrected in its own field" {
   var desk = Desk(conquest())
@@ -695,7 +689,7 @@ table Mistake       | opening: Str | first: Str  | second: Str | is_in_first: Bo
   empty_alternative | "a"          | " "         | "şehr"      | true
   emptied_word      | "e"          | ""          | "şehr"      | true
   repeat_added      | "a"          | "şın he re" | "şehr"      | true
-  repeat_by_edit    | "\x1b[Be"    | "şın he re" | "şehr"      | true
+  repeat_by_edit    | "{down}e"    | "şın he re" | "şehr"      | true
   year              | "y"          | "14480"     | "Ayşe"      | true
   amount            | "+"          | "3x"        | "elif-be"   | true
   unsigned_letters  | "tn"         | "elif he"   | "âh"        | true
@@ -709,8 +703,8 @@ table Mistake       | opening: Str | first: Str  | second: Str | is_in_first: Bo
   rename_and_value  | "ve"         | "be"        | "x"         | true
 }
 
-// Keys that leave the cursor anywhere in a field: Left, Right, Home and End.
-const cursor_keys: List<Text> = ["\x1b[D", "\x1b[C", "\x1b[H", "\x1b[F"]
+// Keys that leave the cursor anywhere in a field.
+const cursor_keys: List<Text> = [left, right, home, end]
 
 test "after any refusal, the next key goes at the end of the wrong field, and nothing is lost" (
   moves: [u8; 3],
@@ -735,12 +729,12 @@ test "after any refusal, the next key goes at the end of the wrong field, and no
 
 test "keys that are typed ahead of a refusal go to the wrong field's end too" {
   var desk = Desk(conquest())
-  desk.press("yxx\r\r{backspace}\r\r{backspace}\r\ry{clear}14480\x1b[H\rAyşe\r{backspace}\r\r")
+  desk.press("yxx\r\r{backspace}\r\r{backspace}\r\ry{clear}14480{home}\rAyşe\r{backspace}\r\r")
   expect desk.app.job.year == 1448 and desk.app.job.client == "Ayşe"
 }
 
 // The keys that select this row of a list, counting from 0.
-fn to_row(row: Size) -> Text { "\x1b[H{down.repeat(row)}" }
+fn to_row(row: Size) -> Text { "{home}{down.repeat(row)}" }
 
 test "t lists the adjustments, and n adds one at the end without using it" {
   var desk = Desk(commission_of(863, [two_cities, "tayyibetün: tı ye be te"]))
@@ -897,9 +891,6 @@ test "suggestions tell apart adjustments of the same worth and reason" {
     == stated.map(named => "beldetün tayyibetün {named} 2 changes {exact_with_six}")
 }
 
-const right = "\x1b[C"
-const left = "\x1b[D"
-
 // Two lines make the year, and they differ only in the last of their 60 words.
 fn sixty_places() -> Commission {
   last: List<Str> = ["elif / first: be dal / second: elif he"]
@@ -939,8 +930,8 @@ fn Desk.read_by(edit self, key: Str) -> List<Text> {
 
 // The pages follow on from each other, except that the last may repeat some of the one before.
 fn are_all_of(pages: [Text], whole: Str) -> Bool {
-  (start, end) = (pages[..pages.size - 1].join(""), pages[pages.size - 1])
-  whole.starts_with(start) and whole.ends_with(end) and start.size + end.size >= whole.size
+  (start, last) = (pages[..pages.size - 1].join(""), pages[pages.size - 1])
+  whole.starts_with(start) and whole.ends_with(last) and start.size + last.size >= whole.size
 }
 
 fn check_readable(job: Commission, columns: Int, rows: Int) {
