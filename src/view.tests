@@ -1,35 +1,12 @@
-// A Session runs the view with no terminal.
-import unicode
 import ./adjustments { Adjustment, Adjustments, Number }
 import ./commission { Place, Word }
+import ./desk { Desk, expected_suggestion, expected_total, squeezed }
 import ./keys { backspace, clear, down, end, escape, home, left, right, up }
 import ./model
 import ./proof_sheet
 import ./samples {
   SimilarWord, SimilarWords, commission_of, conquest, stating, with_three_adjustments,
 }
-
-type Desk { app: App, session: ui.Session }
-
-fn Desk.new(job: Commission) -> Desk { Desk { app: App(job), session: ui.Session.new((80, 24)) } }
-
-fn Desk.render(edit self) -> tui.Frame {
-  @session.render((edit provider) => with ui.View = edit provider { show(edit @app) })
-}
-
-fn Desk.press(edit self, keys: Str) {
-  @session.send_keys(keys)
-  _ = @render()
-}
-
-fn squeezed(text: Str) -> Text { unicode.words(text).map(word => Text(word)).join(" ") }
-
-// Whether a row of the screen has this text, however its words are spaced.
-fn Desk.shows(edit self, text: Str) -> Bool {
-  @render().text().lines().any(line => squeezed(line).contains(text))
-}
-
-fn Desk.selected(edit self) -> Text { squeezed(ui.highlighted_text(@render())) }
 
 test "the worksheet shows each letter's value and the running total" {
   var desk = Desk(commission_of(857, [
@@ -55,8 +32,6 @@ test "v shows the value table, and Escape goes back" {
   desk.press(escape)
   expect desk.shows("Wording")
 }
-
-fn Desk.line(self) -> Text { phrases.line(@app.job) }
 
 test "words are typed as named letters, after or before the selected one" {
   var desk = Desk(commission_of(857, []))
@@ -385,10 +360,6 @@ fn check_change(before: App, key: Str, after: App) {
   }
 }
 
-fn expected_total(job: Commission) -> Text {
-  "Total {model.shown_total(job)} {model.shown_verdict(job)}"
-}
-
 fn Desk.check_suggestions(edit self, found: Suggestions) {
   job = copy @app.job
   count = model.approved_lines(job).count(line => model.is_exact(line))
@@ -400,10 +371,7 @@ fn Desk.check_suggestions(edit self, found: Suggestions) {
     else => "│More than 100 lines make the year."
   })
 
-  line = found.lines[@app.suggestion_row]
-  changes = model.changes(job, line).with_noun("change", "changes")
-  stated = if job.adjustments.entered.is_empty() { "" } else { model.shown_adjustment(line) }
-  expect @selected() == squeezed("{phrases.line(line)} {stated} {changes} {expected_total(line)}")
+  expect @selected() == expected_suggestion(job, found.lines[@app.suggestion_row])
 }
 
 fn Desk.check_screen(edit self) {
@@ -480,13 +448,6 @@ fn Case.job(self) -> Commission {
 }
 
 const outdated = "The proof sheet is out of date."
-
-// Resizes the screen, types the keys and returns what's shown below the heading.
-fn Desk.shown_at(edit self, columns: Int, rows: Int, keys: Str) -> Text {
-  @session.resize((columns, rows))
-  @press(keys)
-  squeezed(@render().text().cut('\n').1 else "")
-}
 
 // A small screen may leave things out, but what it does show mustn't mislead.
 fn check_honesty(job: Commission, shown: Str) {
@@ -939,9 +900,7 @@ fn check_readable(job: Commission, columns: Int, rows: Int) {
   _ = desk.shown_at(columns, rows, "f")
   :suggestions(found) = copy desk.app.page else panic("it didn't search")
   for line in found.lines {
-    changes = model.changes(job, line).with_noun("change", "changes")
-    stated = if job.adjustments.entered.is_empty() { "" } else { model.shown_adjustment(line) }
-    whole = "{phrases.line(line)}{stated}{changes}{expected_total(line)}".replace(" ", "")
+    whole = expected_suggestion(job, line).replace(" ", "")
     title = Text(desk.render().text().lines()[1])
     pages = desk.read_by(right)
     expect are_all_of(pages, whole)
