@@ -45,12 +45,12 @@ pub fn stating(job: Commission, amount: Amount, reason: Str = "") -> Commission 
   }
 }
 
+// The first place of README.md's example.
+pub const two_cities = "şehr: şın he re / beldetün: be lam dal te"
+
 // The words make 926, or 857 with beldetün. She has listed +6, -3 and -20, and uses none of them.
 pub fn with_three_adjustments(year: Year) -> Commission {
-  job = commission_of(year, [
-    "şehr: şın he re / beldetün: be lam dal te",
-    "tayyibetün: tı ye be te",
-  ])
+  job = commission_of(year, [two_cities, "tayyibetün: tı ye be te"])
   entered: List<Adjustment> = [
     Adjustment { amount: plus("elif he"), reason: "âh" },
     Adjustment { amount: :number(-3), reason: "üçler gitti" },
