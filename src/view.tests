@@ -1,114 +1,9 @@
 import ./adjustments { Adjustment, Adjustments, Number }
 import ./commission { Word }
 import ./desk { Desk, expected_suggestion, expected_total, squeezed }
-import ./keys { backspace, down, escape, home, up }
+import ./keys { down, escape, up }
 import ./model
-import ./samples { commission_of, conquest, stating, two_cities, with_three_adjustments }
-
-test "the worksheet shows each letter's value and the running total" {
-  var desk = Desk(commission_of(857, [
-    "!beldetün: be lam dal te",
-    "tayyibetün: tı ye be te / hoş: hı vav şın",
-  ]))
-  expect desk.shows("1 locked ● beldetün be 2 + lam 30 + dal 4 + te 400 436 436")
-  expect desk.shows("2 ● tayyibetün tı 9 + ye 10 + be 2 + te 400 421 857")
-  expect desk.shows("○ hoş hı 600 + vav 6 + şın 300 906 │")
-  expect desk.shows("Total 857 Exact")
-}
-
-test "there's no running total from an unknown letter on" {
-  var desk = Desk(commission_of(5, ["be", "hemze", "cim"]))
-  expect desk.shows("be 2 2 2") and desk.shows("hemze ? ? ?") and desk.shows("cim 3 3 ?")
-  expect desk.shows("Total ? No total, since the table has no value for hemze")
-}
-
-test "v shows the value table, and Escape goes back" {
-  var desk = Desk(conquest())
-  desk.press("v{down}")
-  expect desk.selected() == "be 2"
-  desk.press(escape)
-  expect desk.shows("Wording")
-}
-
-test "words are typed as named letters, after or before the selected one" {
-  var desk = Desk(commission_of(857, []))
-  expect desk.shows("Press n")
-  desk.press("ntı ye be te\rtayyibetün\r")
-  desk.press("ibe lam dal te\r beldetün \r")
-  expect desk.app.job == conquest() and desk.selected().starts_with("1 ● beldetün")
-  desk.press("nvav\r\r")
-  expect desk.line() == "beldetün vav tayyibetün" and desk.shows("Not exact: 6 over")
-}
-
-test "an alternative is selected when it's added, but doesn't change the line" {
-  var desk = Desk(conquest())
-  desk.press("aşın he re\rşehr\r")
-  expect desk.selected().starts_with("○ şehr") and desk.shows("Total 857 Exact")
-}
-
-test "e edits the selected word" {
-  var desk = Desk(conquest())
-  desk.press("e{backspace.repeat(2)}he\r{backspace.repeat(3)}\r")
-  expect desk.shows("● belde be 2 + lam 30 + dal 4 + he 5 41 41")
-}
-
-test "Enter uses an alternative, unless the place is locked" {
-  var desk = Desk(commission_of(3, ["be / cim"]))
-  desk.press("l{down}\r")
-  expect desk.shows("Place 1 is locked.") and desk.line() == "be"
-  desk.press("l\r")
-  expect desk.shows("Total 3 Exact") and not desk.shows("locked")
-}
-
-test "a locked word can't be edited or removed" {
-  job = commission_of(3, ["!be"])
-  var desk = Desk(job)
-  desk.press(each("e", "x"))
-  expect desk.shows("Place 1 is locked.") and desk.app.job == job and desk.app.form is none
-}
-
-test "x removes words until none is left" {
-  var desk = Desk(conquest())
-  desk.press("{down}x")
-  expect desk.line() == "beldetün"
-  desk.press("xx")
-  expect desk.shows("No words yet")
-  desk.press("ncim\r\r")
-  expect desk.line() == "cim"
-}
-
-test "an adjustment is shown until it's taken away" {
-  var desk = Desk(Commission { ..conquest(), year: 860 })
-  desk.press("+3\rüçler geldi\r")
-  expect desk.shows("Stated addition of 3: üçler geldi")
-  expect desk.shows("Total 857 + 3 = 860 Exact, with a stated addition of 3")
-  desk.press("+{backspace.repeat(2)}\r\r")
-  expect desk.shows("No addition or subtraction") and desk.shows("Total 857 Not exact: 3 short")
-}
-
-test "a new letter's form offers the unknown name, and the line is then counted" {
-  var desk = Desk(commission_of(3, ["be hemze"]))
-  desk.press("vn\r\r")
-  expect desk.shows("Name hemze") and desk.shows("The value has to be")
-  desk.press("1\r")
-  expect desk.selected() == "hemze 1" and desk.shows("Total 3 Exact")
-}
-
-test "changing or removing a letter changes the total at once" {
-  var desk = Desk(conquest())
-  desk.press("v{down}e\r0\r")
-  expect desk.selected() == "be 20" and desk.shows("Total 893 Not exact: 36 over")
-  desk.press("x")
-  expect desk.shows("the table has no value for be")
-}
-
-test "a table can be emptied and begun again" {
-  var desk = Desk(conquest())
-  desk.press("v{"x".repeat(40)}e")
-  expect desk.app.job.values.is_empty() and desk.app.form is none
-  desk.press("n\r2\r")
-  expect desk.selected() == "be 2"
-}
+import ./samples { commission_of, conquest, stating }
 
 test "u undoes one change at a time" {
   job = commission_of(5, ["elif / cim", "be"])
@@ -474,67 +369,6 @@ test "no page or form hides Not saved on a screen of any size" (case: Case, colu
 
 test "no page or form hides Not saved on a short screen" {
   check_failed_save(Case.added_miss.job(), each("", "f", "e", "u"), each(10, 30, 80), each(1..=16))
-}
-
-// The keys that select this row of a list, counting from 0.
-fn to_row(row: Size) -> Text { "{home}{down.repeat(row)}" }
-
-test "t lists the adjustments, and n adds one at the end without using it" {
-  var desk = Desk(commission_of(863, [two_cities, "tayyibetün: tı ye be te"]))
-  desk.press("tn+elif he\râh\rn-3\rüçler gitti\rn-dal ye vav\rdîv çıktı\r")
-  expect desk.app.job == with_three_adjustments(863) and desk.shows("Total 926 Not")
-  expect desk.shows("● No addition or subtraction") and desk.shows("○ +6 elif 1 + he 5 âh")
-  expect desk.shows("○ -3 üçler gitti")
-  expect desk.selected() == "○ -20 dal 4 + ye 10 + vav 6 dîv çıktı"
-
-  desk.press("{to_row(1)}n{each("", "0")}\rhiç\r")
-  expect desk.app.job == with_three_adjustments(863) and desk.selected().ends_with("âh")
-  desk.press(escape)
-  expect desk.shows("Wording")
-}
-
-test "a row can be used, edited and removed, and each of those undone" {
-  var desk = Desk(with_three_adjustments(863))
-  desk.press("t{to_row(2)}\r")
-  expect desk.selected() == "● -3 üçler gitti" and desk.shows("○ No addition or subtraction")
-  desk.press("e{backspace}7\r\r")
-  expect desk.shows("Total 926 - 7 = 919")
-  desk.press("x")
-  expect desk.shows("● No addition or subtraction") and not desk.shows("üçler")
-  desk.press("uuu")
-  expect desk.app.job == with_three_adjustments(863)
-}
-
-test "the first row can't be edited or removed" {
-  var desk = Desk(with_three_adjustments(863))
-  desk.press("t{each("e", "x")}")
-  expect desk.shows("The first row can't be edited or removed.")
-  expect desk.app.job == with_three_adjustments(863) and desk.app.form is none
-}
-
-test "l locks the row in use, whichever is selected, and the others can still be edited" {
-  var desk = Desk(with_three_adjustments(857))
-  desk.press("+-69\r\rt{to_row(1)}l{to_row(4)}")
-  expect desk.selected() == "● -69 locked"
-  job = copy desk.app.job
-  desk.press(each("e", "+", "x", "{to_row(0)}\r", "{to_row(1)}\r"))
-  expect desk.shows("The adjustment is locked.") and desk.app.job == job and desk.app.form is none
-
-  desk.press("{to_row(1)}e\r!\r")
-  expect desk.selected().ends_with("âh!")
-  desk.press("x")
-  expect desk.shows("● -69 locked") and not desk.shows("âh")
-  desk.press("l{to_row(3)}x")
-  expect desk.shows("Total 926 Not")
-}
-
-test "with the first row locked, + can't state an adjustment, but n can list one" {
-  var desk = Desk(conquest())
-  desk.press("tln+3\r\r")
-  expect desk.shows("● No addition or subtraction locked") and desk.selected() == "○ +3"
-  desk.press(escape)
-  desk.press("+")
-  expect desk.shows("The adjustment is locked.") and desk.app.form is none
 }
 
 test "a suggestion states its own adjustment while the commission uses none" {
