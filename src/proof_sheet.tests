@@ -3,7 +3,7 @@ import ./commission { Place, Year }
 import ./letters { Name, Value }
 import ./model
 import ./samples { commission_of, conquest, minus, ninth_of_march, plus, stating }
-import ./viewer { LineDirection }
+import ./bidi_model { LineDirection }
 
 test "a whole sheet" {
   job = Commission { ..conquest(), client: "Ayşe Hanım", year: 860 }
@@ -192,11 +192,11 @@ test "in any script, a viewer leaves each cell in its place, and orders it as it
   for line in sheet_of(choices, plain_pieces + turning_pieces).lines() {
     in_place = unmarked(line).split_text("  ").map(padded => {
       cell = padded.trim_start()
-      " ".repeat(padded.size - cell.size) + viewer.view(cell, :guessed)
+      " ".repeat(padded.size - cell.size) + bidi_model.view(cell, :guessed)
     })
 
     for direction in LineDirection.all {
-      expect viewer.view(line, direction) == in_place.join("  ")
+      expect bidi_model.view(line, direction) == in_place.join("  ")
     }
   }
 }

@@ -17,7 +17,7 @@ import ./main
 import ./phrases
 import ./proof_sheet
 import ./samples { commission_of, with_three_adjustments }
-import ./viewer { LineDirection }
+import ./bidi_model { LineDirection }
 
 pub fn screen(window: HostProcess, rows: u8 = 24) -> Text {
   var pane = tui.Pane.new(80, rows, 0)
@@ -511,7 +511,7 @@ test "TZ chooses the zone even if the link is broken" with scenarios {
 }
 
 fn viewed_sheet(window: HostProcess, direction: LineDirection) -> List<Text> {
-  print_sheet(window).map(line => viewer.view(line, direction))
+  print_sheet(window).map(line => bidi_model.view(line, direction))
 }
 
 // What's directly under this heading, on each row of the table that has anything there.
