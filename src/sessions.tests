@@ -6,36 +6,19 @@ import tasks
 import time
 import tzdata
 import unicode
-import extra/tui
-import server/scenarios {
-  HostProcess, becomes_true, main_host, read_file, read_file_bytes, start_command,
-}
-import ./commission { Commission }
+import server/scenarios { HostProcess, becomes_true, main_host, read_file, read_file_bytes }
+import ./commission
 import ./issue_date { IssueDate }
 import ./keys { backspace, clear, down, end, escape, home, up }
 import ./main
 import ./phrases
 import ./proof_sheet
 import ./samples { commission_of, with_three_adjustments }
+import ./sessions/machine {
+  after_example, from_outside, open_window, press, print_sheet, quit, saved_job, screen, settle,
+  sheet_file, warns_after,
+}
 import ./bidi_model { LineDirection }
-
-pub fn screen(window: HostProcess, rows: u8 = 24) -> Text {
-  var pane = tui.Pane.new(80, rows, 0)
-  _ = pane.push(window.terminal_output().bytes)
-  pane.frame(0).text()
-}
-
-// Types the keys, and waits for the screen to show the text.
-pub fn press(window: HostProcess, keys: Str, expected: Str) {
-  window.type_text(keys)
-  expect becomes_true(1s, () => screen(window).contains(expected))
-}
-
-pub fn open_window() -> HostProcess { start_command("job", has_terminal: true) }
-
-pub fn saved_job() -> Commission? {
-  json.decode_strict<Commission>(try read_file("job/commission.json"))
-}
 
 fn saved_line() -> Text? { phrases.line(try saved_job()) }
 
@@ -86,33 +69,6 @@ test "whatever fails, the folder holds a whole version, and the last after a cle
     expect line is "elif" | "elif be" | "elif be cim"
     if exit_code == 0 { expect line == "elif be cim" }
   })
-}
-
-const sheet_file = "job/proof-sheet.txt"
-
-// Types the keys, and gives the program time to draw and to save.
-pub fn settle(window: HostProcess, keys: Str) {
-  window.type_text(keys)
-  _ = tasks.sleep(1s)
-}
-
-pub fn warns_after(window: HostProcess, keys: Str) -> Bool {
-  settle(window, keys)
-  screen(window).contains("The proof sheet is out of date.")
-}
-
-pub fn quit(window: HostProcess) {
-  window.type_text("q")
-  expect window.wait_for_exit(1s) == 0
-}
-
-// Goes through README.md's example, up to and including p.
-fn after_example() -> HostProcess {
-  window = open_window()
-  settle(window, "y857\r\rnşın he re\rşehr\rabe lam dal te\rbeldetün\r")
-  expect not warns_after(window, "ntı ye be te\rtayyibetün\rlf\r")
-  expect not warns_after(window, "p") and screen(window).contains("Saved the proof sheet")
-  window
 }
 
 test "every page warns of an outdated sheet, until the change is undone" with scenarios {
@@ -367,13 +323,6 @@ fn set_clock(timestamp: Str) {
   scenarios.move_clock(wanted - Moment.from_ms(scenarios.checkpoint().at))
 }
 
-// Presses p, and returns the lines of the sheet.
-fn print_sheet(window: HostProcess) -> List<Text> {
-  expect not warns_after(window, "p") and screen(window).contains("Saved the proof sheet")
-  sheet = read_file(sheet_file) else panic("there's no sheet")
-  sheet.lines().map(line => Text(line))
-}
-
 // This is what the program saved for README.md's example, before sheets were dated.
 const undated_example = """
   CHRONOGRAM PROOF SHEET
@@ -472,15 +421,11 @@ test "weeks later the sheet isn't out of date, and only p gives it a new day" wi
 
 // Without TZ, a computer's zone is set by a link to the zone's file.
 fn link_local_zone(target: Path) {
-  main_host().run_function(() => {
-    replace_link(target) catch e { panic("can't link the zone: {e}") }
+  from_outside(() => {
+    io.make_folders("/etc")
+    io.remove("/etc/localtime")
+    file_details.make_symlink(target, "/etc/localtime")
   })
-}
-
-fn replace_link(target: Path) {
-  io.make_folders("/etc")
-  io.remove("/etc/localtime")
-  file_details.make_symlink(target, "/etc/localtime")
 }
 
 test "the zone is the one that the computer is set to when p is pressed" with scenarios {

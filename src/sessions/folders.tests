@@ -1,24 +1,16 @@
-// Whole sessions in which the commission's folder is moved or replaced while it's open.
+// Sessions in which the commission's folder or file is moved, replaced or deleted while it's open.
 import file_details
 import io
 import json
-import server/scenarios { HostProcess, main_host, read_file }
-import ./commission { Commission }
-import ./keys { ctrl_c }
-import ./main
-import ./samples { commission_of }
-import ./sessions { open_window, press, quit, saved_job, screen, settle, warns_after }
-import ./storage
-
-// Changes the disk as another program would.
-fn from_outside(change: fn() fails io.Error) {
-  main_host().run_function(() => change() catch e { panic("can't change the disk: {e}") })
-}
-
-fn rename(from: Path, to: Path) { from_outside(() => io.rename(from, to)) }
-
-fn files_in(folder: Str) -> List<Text?> {
-  [read_file("{folder}/commission.json"), read_file("{folder}/proof-sheet.txt")]
+import server/scenarios { HostProcess, read_file }
+import ../commission { Commission }
+import ../keys { ctrl_c }
+import ../main
+import ../samples { commission_of }
+import ../storage
+import ./machine {
+  files_in, from_outside, open_window, press, quit, rename, saved_job, screen, settle, warns_after,
+  with_draft,
 }
 
 // The commission that a window printed as it ended.
@@ -151,16 +143,9 @@ test "wherever her folder goes, only it is written, and the screen says what isn
   })
 }
 
-// The first four rows of README.md's example.
-fn with_three_words() -> HostProcess {
-  window = open_window()
-  settle(window, "y857\r\rnşın he re\rşehr\rabe lam dal te\rbeldetün\rntı ye be te\rtayyibetün\r")
-  window
-}
-
 test "quitting writes the commission again if its file was deleted" with scenarios {
   scenarios.run(main.main, autostart: false, () => {
-    window = with_three_words()
+    window = with_draft()
     job = saved_job()
     scenarios.remove_file("job/commission.json")
     quit(window)
@@ -171,7 +156,7 @@ test "quitting writes the commission again if its file was deleted" with scenari
 
 test "quitting prints the commission if its folder was deleted" with scenarios {
   scenarios.run(main.main, autostart: false, () => {
-    window = with_three_words()
+    window = with_draft()
     job = saved_job() else panic("it wasn't saved")
     from_outside(() => io.remove_tree("job"))
     window.type_text("q")
@@ -252,7 +237,7 @@ test "a short window shows Not saved before the sheet's warning, and a tall one 
     with scenarios {
   rows: u8 = each(8, 24)
   scenarios.run(main.main, autostart: false, () => {
-    window = with_three_words()
+    window = with_draft()
     window.resize(80, rows)
     settle(window, "p")
     rename("job", "away")
