@@ -9,6 +9,12 @@ import ../commission { Commission }
 
 pub fn open_window() -> HostProcess { start_command("job", has_terminal: true) }
 
+// Opens a window on a folder that already holds this commission.
+pub fn open_saved(job: Commission) -> HostProcess {
+  scenarios.write_file("job/commission.json", json.encode(job))
+  open_window()
+}
+
 pub fn screen(window: HostProcess, rows: u8 = 24) -> Text {
   var pane = tui.Pane.new(80, rows, 0)
   _ = pane.push(window.terminal_output().bytes)

@@ -1,68 +1,14 @@
-// Whole sessions on a simulated machine, with other windows, kills and power cuts.
-import json
-import tasks
+// The warning that the saved proof sheet is out of date.
 import time
-import server/scenarios { HostProcess, becomes_true, main_host, read_file, read_file_bytes }
-import ./commission
-import ./issue_date { IssueDate }
-import ./keys { backspace, clear, down, end, escape, home, up }
-import ./main
-import ./phrases
-import ./proof_sheet
-import ./samples { commission_of, with_three_adjustments }
-import ./sessions/machine {
-  after_example, open_window, press, quit, saved_job, screen, settle, sheet_file, warns_after,
-}
-
-fn saved_line() -> Text? { phrases.line(try saved_job()) }
-
-test "a second window is kept out until the first has gone" with scenarios {
-  scenarios.run(main.main, autostart: false, () => {
-    first = open_window()
-    press(first, "nelif\r\r", "Total 1")
-    second = open_window()
-    expect second.wait_for_exit(1s) == 1 and screen(second).contains("open in another window")
-
-    expect becomes_true(1s, () => saved_line() == "elif")
-    first.signal(:kill)
-    _ = first.wait_for_exit(1s)
-    press(open_window(), "nbe\r\r", "Total 3")
-  })
-}
-
-test "a warning goes once the disk has room, and the work is saved" with scenarios {
-  scenarios.run(main.main, autostart: false, () => {
-    window = open_window()
-    press(window, "nelif\r\r", "Total 1")
-    main_host().edit_disk(disk => disk.free_bytes = 0)
-    press(window, "nbe\r\r", "Not saved")
-    main_host().edit_disk(disk => disk.free_bytes = 1_000_000)
-    expect becomes_true(1s, () => not screen(window).contains("Not saved"))
-    expect saved_line() == "elif be"
-  })
-}
-
-test "whatever fails, the folder holds a whole version, and the last after a clean exit"
-    with scenarios {
-  scenarios.run(main.main, autostart: false, () => {
-    first = open_window()
-    first.type_text("nelif\r\rq")
-    expect first.wait_for_exit(1s) == 0
-
-    var exit_code: Int? = none
-    simulate(() => {
-      window = open_window()
-      window.type_text("nbe\r\r")
-      _ = tasks.sleep(1s)
-      window.type_text("ncim\r\rq")
-      exit_code = window.wait_for_exit(1m)
-    })
-
-    main_host().power_loss()
-    line = saved_line() else panic("the commission is gone")
-    expect line is "elif" | "elif be" | "elif be cim"
-    if exit_code == 0 { expect line == "elif be cim" }
-  })
+import server/scenarios { main_host, read_file, read_file_bytes }
+import ../issue_date { IssueDate }
+import ../keys { backspace, clear, down, end, escape, home, up }
+import ../main
+import ../proof_sheet
+import ../samples { with_three_adjustments }
+import ./machine {
+  after_example, open_saved, open_window, press, quit, saved_job, screen, settle, sheet_file,
+  warns_after,
 }
 
 test "every page warns of an outdated sheet, until the change is undone" with scenarios {
@@ -229,31 +175,9 @@ test "wherever a p fails, the warning is true to the folder" with scenarios {
   check_warning([:change(:year_858), :print_failing(each(0..=6)), :undo])
 }
 
-test "a saved commission keeps its repeats, and either can be edited and left as it is"
-    with scenarios {
-  scenarios.run(main.main, autostart: false, () => {
-    job = commission_of(505, ["şehr: şın he re / şehr: şın he re"])
-    scenarios.write_file("job/commission.json", json.encode(job))
-    window = open_window()
-    for keys in ["e\r\r", "{down}e\r\r"] {
-      settle(window, keys)
-      expect screen(window).count("şın 300") == 2 and not screen(window).contains("Edit a word")
-    }
-
-    press(window, "f", "2 lines make the year.")
-    quit(window)
-    expect saved_job() == job
-  })
-}
-
-fn open_with_three_adjustments(year: commission.Year) -> HostProcess {
-  scenarios.write_file("job/commission.json", json.encode(with_three_adjustments(year)))
-  open_window()
-}
-
 test "the sheet follows the letters of the adjustment in use, and no other row" with scenarios {
   scenarios.run(main.main, autostart: false, () => {
-    window = open_with_three_adjustments(863)
+    window = open_saved(with_three_adjustments(863))
     press(window, "f\rp", "Saved the proof sheet")
     sheet = read_file(sheet_file) else panic("there's no sheet")
     expect sheet.contains("(added)     elif        1\n            he          5           6\n")
@@ -266,35 +190,5 @@ test "the sheet follows the letters of the adjustment in use, and no other row" 
     expect warns_after(window, "v{down.repeat(4)}e\r{clear}7\r")
     expect screen(window).contains("857 + 8 = 865") and screen(window).contains(": 2 over")
     press(window, "x", "No total, since the table has no value for he")
-  })
-}
-
-test "an adjustment's lock outlasts quitting" with scenarios {
-  scenarios.run(main.main, autostart: false, () => {
-    first = open_with_three_adjustments(857)
-    press(first, "+-69\r\rtl", "locked")
-    quit(first)
-
-    second = open_window()
-    press(second, "f", "1 line makes the year.")
-    expect screen(second).contains("0 changes  Total 926 - 69 = 857")
-  })
-}
-
-// README.md's example with the year 858 and +1, as it was saved before there was a list.
-const older_folder = embed "older/"
-
-test "an older commission has its adjustment listed and in use, and its sheet is up to date"
-    with scenarios {
-  scenarios.run(main.main, autostart: false, () => {
-    for (name, contents) in older_folder { scenarios.write_file("job/{name}", contents) }
-    window = open_window()
-    expect not warns_after(window, "t") and not screen(window).contains("locked")
-    expect screen(window).contains("Exact, with a stated addition of 1")
-    expect screen(window).contains("● +1") and screen(window).count("○") == 1
-
-    settle(window, escape)
-    press(window, "+{clear}\r\rt", "● No addition or subtraction")
-    expect not screen(window).contains("○")
   })
 }
