@@ -87,6 +87,11 @@ pub fn view(line: Str, direction: LineDirection) -> Text {
   placed.map(piece => piece.1).join("").replace("\u{200e}", "")
 }
 
+// The text without the marks that a sheet may add.
+pub fn unmarked(text: Str) -> Text {
+  text.replace("\u{200e}", "").replace("\u{2068}", "").replace("\u{2069}", "")
+}
+
 const beh = "\u{628}"
 const dal = "\u{62f}"
 

@@ -3,7 +3,7 @@ import ./commission { Place, Year }
 import ./letters { Name, Value }
 import ./model
 import ./samples { commission_of, conquest, minus, ninth_of_march, plus, stating }
-import ./bidi_model { LineDirection }
+import ./bidi_model { LineDirection, unmarked }
 
 test "a whole sheet" {
   job = Commission { ..conquest(), client: "Ayşe Hanım", year: 860 }
@@ -54,11 +54,6 @@ test "a sheet with anything else in its date's place is out of date" {
     each("\n", "Issued\n", "Result  Exact\n", "Issued 31 April 2027\n", "\n{line}", line + line)
   expect saved_as(render(conquest(), ninth_of_march).replace(line, other))
     .is_out_of_date(conquest())
-}
-
-// The text without the marks that a sheet may add.
-fn unmarked(text: Str) -> Text {
-  text.replace("\u{200e}", "").replace("\u{2068}", "").replace("\u{2069}", "")
 }
 
 fn cells(job: Commission) -> List<List<Text>> {

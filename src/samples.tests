@@ -48,15 +48,17 @@ pub fn stating(job: Commission, amount: Amount, reason: Str = "") -> Commission 
 // The first place of README.md's example.
 pub const two_cities = "şehr: şın he re / beldetün: be lam dal te"
 
-// The words make 926, or 857 with beldetün. She has listed +6, -3 and -20, and uses none of them.
+// That example before its search. The words make 926, or 857 with beldetün.
+pub fn draft() -> Commission { commission_of(857, [two_cities, "tayyibetün: tı ye be te"]) }
+
+// The draft for this year. She has listed +6, -3 and -20, and uses none of them.
 pub fn with_three_adjustments(year: Year) -> Commission {
-  job = commission_of(year, [two_cities, "tayyibetün: tı ye be te"])
   entered: List<Adjustment> = [
     Adjustment { amount: plus("elif he"), reason: "âh" },
     Adjustment { amount: :number(-3), reason: "üçler gitti" },
     Adjustment { amount: minus("dal ye vav"), reason: "dîv çıktı" },
   ]
-  Commission { ..job, adjustments: Adjustments { entered } }
+  Commission { ..draft(), year, adjustments: Adjustments { entered } }
 }
 
 // Readings as they may be typed or pasted, and what she sees of each.

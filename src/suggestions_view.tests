@@ -1,9 +1,11 @@
 // Listing suggestions, telling them apart, and reading one that's taller than its panel.
 import ./commission { Place }
 import ./desk { Desk, expected_suggestion }
-import ./keys { down, escape, left, right }
+import ./keys { clear, down, escape, left, right }
 import ./proof_sheet
-import ./samples { SimilarWord, SimilarWords, commission_of, stating, with_three_adjustments }
+import ./samples {
+  SimilarWord, SimilarWords, commission_of, draft, stating, with_three_adjustments,
+}
 
 test "f lists the exact lines, and Enter uses the selected one" {
   var desk = Desk(commission_of(11, ["elif / cim", "!vav / be", "be / dal / hemze"]))
@@ -58,6 +60,15 @@ fn Desk.find(edit self) -> List<Text> {
   }
 
   shown
+}
+
+test "the search goes by a value that she has just edited" {
+  var desk = Desk(draft())
+  desk.press("v{down}\r")
+  expect desk.shows("Edit be")
+  desk.press("\r{clear}3\r")
+  expect desk.shows("Total 927 Not exact: 70 over")
+  expect desk.find() == ["beldetün tayyibetün 1 change Total 859 Not exact: 2 over"]
 }
 
 const with_ah = "Stated addition of 6 (elif he): âh"
@@ -207,6 +218,19 @@ test "Right and Left read a tall suggestion, and Enter uses it from its end" {
   }
 
   expect endings.sorted() == ["first 1 change Total 2779 Exact", "second 1 change Total 2779 Exact"]
+}
+
+test "a suggestion that was scrolled shows whole once the window is tall enough" {
+  var desk = Desk(sixty_places())
+  desk.press("f{right}")
+  expect desk.shows("rows 4–16 of 16")
+  :suggestions(found) = copy desk.app.page else panic("it didn't search")
+
+  desk.session.resize((80, 40))
+  expect desk.shows("Suggestions ─") and not desk.shows("read on")
+  expect desk.selected().replace(" ", "")
+    == expected_suggestion(sixty_places(), found.lines[0]).replace(" ", "")
+  expect ui.highlighted_text(desk.render()).lines().size == 16
 }
 
 // Presses the key until it scrolls no further, and returns what was selected on each screen,

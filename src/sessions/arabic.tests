@@ -1,10 +1,10 @@
 // A sheet that has Arabic script, as the client's viewer shows it.
 import unicode
-import server/scenarios { HostProcess }
-import ../bidi_model { LineDirection }
+import server/scenarios { HostProcess, read_file }
+import ../bidi_model { LineDirection, unmarked }
 import ../keys { escape }
 import ../main
-import ./machine { open_window, print_sheet, quit, settle, warns_after }
+import ./machine { open_window, print_sheet, quit, settle, sheet_file, warns_after }
 
 fn viewed_sheet(window: HostProcess, direction: LineDirection) -> List<Text> {
   print_sheet(window).map(line => bidi_model.view(line, direction))
@@ -55,5 +55,21 @@ test "letters that are named in Arabic script keep their columns" with scenarios
     expect under("Word total", lines) == ["436", "4"]
     expect under("Running total", lines) == ["2", "32", "36", "436"]
     expect lines.has("Total       436 + 4 = 440")
+  })
+}
+
+test "a sheet that has lost its direction marks is out of date, until p brings them back"
+    with scenarios {
+  scenarios.run(main.main, autostart: false, () => {
+    reading = "بلدة"
+    first = open_window()
+    settle(first, "y436\r\rnbe lam dal te\r{reading}\rp")
+    quit(first)
+    sheet = read_file(sheet_file) else panic("there's no sheet")
+    scenarios.write_file(sheet_file, unmarked(sheet))
+
+    second = open_window()
+    expect warns_after(second, "") and not warns_after(second, "p")
+    expect read_file(sheet_file) == sheet
   })
 }

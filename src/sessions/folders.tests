@@ -1,12 +1,12 @@
-// Sessions in which the commission's folder or file is moved, replaced or deleted while it's open.
+// Sessions in which the commission's folder or file is a link, or is moved, replaced or deleted.
 import file_details
 import io
 import json
-import server/scenarios { HostProcess, read_file }
+import server/scenarios { HostProcess, read_file, start_command }
 import ../commission { Commission }
 import ../keys { ctrl_c }
 import ../main
-import ../samples { commission_of }
+import ../samples { commission_of, draft }
 import ../storage
 import ./machine {
   files_in, from_outside, open_window, press, quit, rename, saved_job, screen, settle, warns_after,
@@ -55,6 +55,25 @@ test "saving resumes once the folder is back under its name" with scenarios {
     expect not screen(first).contains("Not saved")
     quit(first)
     expect saved_job() == commission_of(857, ["!be lam dal te"]) and files_in("ayse") == hers
+  })
+}
+
+test "a folder that's opened through a link is saved, and locked under its real name"
+    with scenarios {
+  scenarios.run(main.main, autostart: false, () => {
+    from_outside(() => {
+      io.make_folders("real")
+      file_details.make_symlink("real", "job")
+    })
+
+    first = with_draft()
+    press(first, "p", "Saved the proof sheet")
+    expect not screen(first).contains("Not saved")
+    second = start_command("real", has_terminal: true)
+    expect second.wait_for_exit(1s) == 1
+    expect screen(second).contains("that commission is open in another window")
+    quit(first)
+    expect files_in("real") is [some(job), some(_)] and job == storage.encode(draft())
   })
 }
 

@@ -1,4 +1,5 @@
-// The warning that the saved proof sheet is out of date.
+// When the proof sheet is saved, and the warning that it's out of date.
+import file_details
 import time
 import server/scenarios { main_host, read_file, read_file_bytes }
 import ../issue_date { IssueDate }
@@ -7,8 +8,8 @@ import ../main
 import ../proof_sheet
 import ../samples { with_three_adjustments }
 import ./machine {
-  after_example, open_saved, open_window, press, quit, saved_job, screen, settle, sheet_file,
-  warns_after,
+  after_example, from_outside, open_saved, open_window, press, print_sheet, quit, rename, saved_job,
+  screen, settle, sheet_file, warns_after, with_draft,
 }
 
 test "every page warns of an outdated sheet, until the change is undone" with scenarios {
@@ -60,6 +61,35 @@ test "only a change that would be on the sheet brings the warning" with scenario
     for keys in ["y\rAyşe\r", "{home}\r", "++3\r\r"] {
       expect warns_after(window, keys) and not warns_after(window, "u")
     }
+  })
+}
+
+test "p saves no sheet from any page but the worksheet" with scenarios {
+  (key, title) = each(("v", "Your value table"), ("t", "Your adjustments"), ("f", "Suggestions"))
+  scenarios.run(main.main, autostart: false, () => {
+    window = with_draft()
+    press(window, key, title)
+    settle(window, "p")
+    quit(window)
+    expect read_file(sheet_file) is none
+  })
+}
+
+test "a sheet that's a link within its folder is read and saved through that link" with scenarios {
+  scenarios.run(main.main, autostart: false, () => {
+    first = with_draft()
+    _ = print_sheet(first)
+    quit(first)
+    rename("job/proof-sheet.txt", "job/round.txt")
+    from_outside(() => file_details.make_symlink("round.txt", "job/proof-sheet.txt"))
+
+    second = open_window()
+    expect not warns_after(second, "") and warns_after(second, "f\r")
+    expect not warns_after(second, "p")
+    expect read_file("job/round.txt") is some(sheet) and sheet.ends_with("Result      Exact\n")
+    from_outside(() => {
+      expect file_details.link_target("job/proof-sheet.txt") == "round.txt"
+    })
   })
 }
 

@@ -1,11 +1,15 @@
 // Saving a commission and opening it again, with a second window, a full disk and power cuts.
 import tasks
-import server/scenarios { becomes_true, main_host }
+import server/scenarios {
+  HostProcess, becomes_true, main_host, read_file, read_file_bytes, start_command,
+}
 import ../keys { clear, down, escape }
 import ../main
 import ../phrases
 import ../samples { commission_of, with_three_adjustments }
-import ./machine { open_saved, open_window, press, quit, saved_job, screen, settle, warns_after }
+import ./machine {
+  open_saved, open_window, press, quit, saved_job, screen, settle, warns_after, with_draft,
+}
 
 fn saved_line() -> Text? { phrases.line(try saved_job()) }
 
@@ -86,14 +90,48 @@ test "an adjustment's lock outlasts quitting" with scenarios {
   })
 }
 
+test "a commission from a later version is left alone, and doesn't lend its table" with scenarios {
+  scenarios.run(main.main, autostart: false, () => {
+    quit(with_draft())
+    saved = read_file("job/commission.json") else panic("it wasn't saved")
+    later = saved.replace(`"stet_version": 2`, `"stet_version": 3`)
+    scenarios.write_file("job/commission.json", later)
+
+    window = start_command(each("job", "next --table-from job"), has_terminal: true)
+    expect window.wait_for_exit(1s) == 1
+    expect screen(window).contains("can't read the commission in job")
+    expect read_file("job/commission.json") == later and read_file("next/commission.json") is none
+  })
+}
+
+test "--table-from copies the table of an open commission, and doesn't follow it" with scenarios {
+  scenarios.run(main.main, autostart: false, () => {
+    earlier = open_window()
+    settle(earlier, "vnhemze\r1\r")
+    next = start_command("next --table-from job", has_terminal: true)
+    press(next, "nhemze be\r\r", "Total 3")
+    expect screen(next).contains("No year yet")
+
+    settle(earlier, "x")
+    quit(earlier)
+    quit(next)
+    expect saved_job() is some(job) and not job.values.has("hemze")
+    press(start_command("next", has_terminal: true), "", "Total 3")
+  })
+}
+
 // README.md's example with the year 858 and +1, as it was saved before there was a list.
 const older_folder = embed "../older/"
+
+fn open_older() -> HostProcess {
+  for (name, contents) in older_folder { scenarios.write_file("job/{name}", contents) }
+  open_window()
+}
 
 test "an older commission has its adjustment listed and in use, and its sheet is up to date"
     with scenarios {
   scenarios.run(main.main, autostart: false, () => {
-    for (name, contents) in older_folder { scenarios.write_file("job/{name}", contents) }
-    window = open_window()
+    window = open_older()
     expect not warns_after(window, "t") and not screen(window).contains("locked")
     expect screen(window).contains("Exact, with a stated addition of 1")
     expect screen(window).contains("● +1") and screen(window).count("○") == 1
@@ -101,5 +139,14 @@ test "an older commission has its adjustment listed and in use, and its sheet is
     settle(window, escape)
     press(window, "+{clear}\r\rt", "● No addition or subtraction")
     expect not screen(window).contains("○")
+  })
+}
+
+test "looking through an older commission leaves its files byte for byte" with scenarios {
+  scenarios.run(main.main, autostart: false, () => {
+    window = open_older()
+    for key in ["t", escape, "v", escape, "f", escape] { settle(window, key) }
+    quit(window)
+    for (name, contents) in older_folder { expect read_file_bytes("job/{name}") == contents }
   })
 }
