@@ -22,8 +22,8 @@ pub data App {
   form: Form? = none,
   // What came of the last key, if that isn't plain to see.
   notice: Text = "",
-  // Unlike a notice, this stays until its cause has gone.
-  warning: Text = "",
+  // "Not saved", and why. Unlike a notice, this stays until a save succeeds.
+  save_failure: Text? = none,
   // The view doesn't touch files, so it leaves this request for main.
   wants_sheet: Bool = false,
   // The folder's proof sheet, when main last read or saved it.

@@ -104,7 +104,7 @@ const failed_save =
 // A failed save always shows. It costs the sheet's warning a row, however long its reason is.
 fn check_failed_save(job: Commission, keys: Str, columns: Int, rows: Int) {
   var desk = Desk(job), shorter_desk = Desk(job)
-  desk.app.warning = failed_save
+  desk.app.save_failure = failed_save
   if each(false, true) {
     desk.app.set_sheet(:unreadable)
     shorter_desk.app.set_sheet(:unreadable)

@@ -77,11 +77,11 @@ fn State.save(edit self, folder: OwnFolder) {
   @saved = @app.job
 }
 
-// After a failure the work goes on under a warning, and the save is tried again.
+// After a failure the work goes on under "Not saved", and the save is tried again.
 fn autosave(folder: OwnFolder, edit state: State) {
   if not state.is_saved() and ui.every("save", save_delay) {
-    state.app.warning.clear()
-    state.save(folder) catch e { state.app.warning = "Not saved: {e}" }
+    state.app.save_failure = none
+    state.save(folder) catch e { state.app.save_failure = "Not saved: {e}" }
   }
 }
 

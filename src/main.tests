@@ -66,7 +66,7 @@ test "SIGTERM keeps the work, and the terminal is put back" {
   expect storage.load("fetih") == conquest()
 }
 
-test "work that can't be saved is warned of, and printed at the end" {
+test "work that can't be saved brings Not saved, and is printed at the end" {
   run_as_written()
   store("fetih", conquest())
   Fs.free_bytes = 0

@@ -33,9 +33,9 @@ pub fn show(edit app: App) {
   form_dialog(edit app)
 
   // This has the bottom rows to itself, and is drawn last so that not even a form covers it.
-  if kept_rows > 0 {
+  if kept_rows > 0 and app.save_failure is some(failure) {
     ui.overlay(:bottom_left, width: :fill, height: :fixed(kept_rows), () => {
-      ui.text(app.warning, style: alarming)
+      ui.text(failure, style: alarming)
     })
   }
 
@@ -47,10 +47,11 @@ const min_rows_above_standing = 4
 
 // "Not saved" always gets a row, but the rest of its reason gives way to the sheet's warning.
 fn failed_save_rows(app: App, columns: Size, rows: Size) -> Size {
-  if app.warning.is_empty() or rows == 0 { return 0 }
+  failure = app.save_failure else return 0
+  if rows == 0 { return 0 }
   messages = sheet_warning_rows(app, columns) + rows_of(app.notice, columns)
   others = min_rows_above_standing + standing_rows(app.job, columns) + messages
-  (rows - others).clamp(1, rows_of(app.warning, columns))
+  (rows - others).clamp(1, rows_of(failure, columns))
 }
 
 fn page(edit app: App, columns: Size) {
