@@ -1,5 +1,4 @@
 // What a screen shows, and what gives way, when it's too small for everything.
-import ./commission { Commission }
 import ./desk { Desk, expected_total }
 import ./model
 import ./samples { commission_of, conquest, stating }

@@ -105,7 +105,7 @@ fn suggestion(job: Commission, line: Commission, columns: Size) -> List<TextRow>
 
   if not is_indented { rows += wrapped(changes, muted, columns) }
   lead: Str = if is_indented { label } else { "" }
-  total = total_and_verdict_text(line, columns - lead.size)
+  total = total_and_verdict(line, columns - lead.size)
   rows + wrapped(total, verdict_style(line), columns, lead)
 }
 
