@@ -12,11 +12,11 @@ pub type Page = worksheet | values | adjustments | suggestions(Frozen<Suggestion
 pub data App {
   job: Commission,
   page: Page = :worksheet,
-  // The selected row of each page.
+  // What's selected on each page.
   word_row: Size = 0,
   letter_row: Size = 0,
   adjustment_row: Size = 0,
-  suggestion_row: Size = 0,
+  selected_suggestion: Size = 0,
   // How many rows of the selected suggestion have been scrolled past.
   suggestion_scroll: Size = 0,
   form: Form? = none,
@@ -184,8 +184,8 @@ pub fn App.find_suggestions(edit self) {
   @select_suggestion(0)
 }
 
-pub fn App.select_suggestion(edit self, row: Size) {
-  @suggestion_row = row
+pub fn App.select_suggestion(edit self, at: Size) {
+  @selected_suggestion = at
   @suggestion_scroll = 0
 }
 

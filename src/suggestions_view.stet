@@ -1,67 +1,92 @@
-// The page that lists what a search found.
+// The page that lists what a search found. Here a row is always a row of the screen.
 part of view
 
 // This page wraps its own text, so that it can show some rows of a suggestion that's too tall.
 type TextRow = List<tui.Run>
 
+// The summary and the selected suggestion, wrapped to fit the panel.
+data PanelText {
+  // The summary. If that would leave no room, this is empty, and `selected` begins with it instead.
+  header: List<TextRow>,
+  selected: List<TextRow>,
+  columns: Size,
+  // How many rows there are below the header.
+  room: Size,
+}
+
+// The rows `first..end` are showing, of a text that has `height` rows.
+data VisibleRows { first: Size, end: Size, height: Size }
+
 fn suggestion_list(edit app: App, found: Suggestions, columns: Size) {
-  if ui.is_pressed(:enter, help: "use this line") { app.accept(found.lines[app.suggestion_row]) }
+  if ui.is_pressed(:enter, help: "use this line") {
+    app.accept(found.lines[app.selected_suggestion])
+  }
+
   if ui.is_pressed(:escape, help: "back") { app.page = :worksheet }
 
   // The panel's title depends on its height, so that's measured beside it.
   ui.row(height: :fill, () => {
     var rows: Size = 0
     ui.with_size(width: :fixed(0), (_, height) => rows = height)
-    suggestion_panel(edit app, found, max(columns - 2, 1), max(rows - 2, 1))
+    suggestion_panel(edit app, found, inside(columns, panel_border), inside(rows, panel_border))
   })
 }
 
 // `columns` and `rows` are those inside the border.
 fn suggestion_panel(edit app: App, found: Suggestions, columns: Size, rows: Size) {
-  list_columns = max(columns - 1, 1)  // The last is for the scroll bar.
-  summary_rows = wrapped(summary(app.job, found), Style {}, list_columns)
-  has_header = rows > summary_rows.size + 1
-  room = if has_header { rows - summary_rows.size - 1 } else { rows }
-
-  // A summary that would leave no room scrolls with the selected suggestion.
-  var selected = suggestion(app.job, found.lines[app.suggestion_row], list_columns)
-  if not has_header { selected = summary_rows + selected }
-  first = scroll_by_keys(edit app.suggestion_scroll, selected.size, room)
-  end = min(first + room, selected.size)
-  title = suggestions_title(first, end, selected.size, columns)
-  ui.panel(title, width: :fill, height: :fill, () => {
-    if has_header {
-      draw_rows(summary_rows)
-      ui.separator()
-    }
-
-    next = ui.list("suggestions", found.lines.size, app.suggestion_row, at => {
-      if at == app.suggestion_row {
-        draw_rows(selected[first..end])
-      } else {
-        draw_rows(suggestion(app.job, found.lines[at], list_columns))
-      }
-    })
-
-    if next != app.suggestion_row { app.select_suggestion(next) }
+  text = fit_to_panel(app, found, columns, rows)
+  visible = scroll_by_keys(edit app.suggestion_scroll, text.selected.size, text.room)
+  ui.panel(suggestions_title(visible, columns), width: :fill, height: :fill, () => {
+    next = draw_suggestions(app, found, text, visible)
+    if next != app.selected_suggestion { app.select_suggestion(next) }
   })
 }
 
-// Returns the first row to show of a text that has `height` rows, when there's room for fewer.
-fn scroll_by_keys(edit scroll: Size, height: Size, room: Size) -> Size {
-  if height <= room { return 0 }
+fn fit_to_panel(app: App, found: Suggestions, panel_columns: Size, rows: Size) -> PanelText {
+  columns = max(panel_columns - 1, 1)  // The last is for the scroll bar.
+  header = wrapped(summary(app.job, found), Style {}, columns)
+  selected = suggestion(app.job, found.lines[app.selected_suggestion], columns)
+  room = rows - header.size - 1  // A separator follows the header.
+  if room > 0 {
+    PanelText { header, selected, columns, room }
+  } else {
+    PanelText { header: [], selected: header + selected, columns, room: rows }
+  }
+}
+
+// Right and Left move through a text that has `height` rows, when there's room for fewer.
+fn scroll_by_keys(edit scroll: Size, height: Size, room: Size) -> VisibleRows {
+  if height <= room { return VisibleRows { first: 0, end: height, height } }
   last = height - room
   if ui.is_pressed(:right, help: "read on") { scroll = min(scroll + room, last) }
   if ui.is_pressed(:left, help: "read back") { scroll = max(min(scroll, last) - room, 0) }
-  min(scroll, last)
+  first = min(scroll, last)
+  VisibleRows { first, end: first + room, height }
 }
 
 // This names the keys too, since a small screen cuts off the list of them.
-fn suggestions_title(first: Size, end: Size, height: Size, columns: Size) -> Text {
+fn suggestions_title(visible: VisibleRows, columns: Size) -> Text {
+  VisibleRows { first, end, height } = visible
   if end - first == height { return "Suggestions" }
   position = "←→ … rows {first + 1}–{end} of {height}"
   full = "Suggestions {position}"
   if full.char_count() + 2 <= columns { full } else { position }
+}
+
+// Returns which suggestion is selected, after any key or click.
+fn draw_suggestions(app: App, found: Suggestions, text: PanelText, visible: VisibleRows) -> Size {
+  if not text.header.is_empty() {
+    draw_rows(text.header)
+    ui.separator()
+  }
+
+  ui.list("suggestions", found.lines.size, app.selected_suggestion, at => {
+    if at == app.selected_suggestion {
+      draw_rows(text.selected[visible.first..visible.end])
+    } else {
+      draw_rows(suggestion(app.job, found.lines[at], text.columns))
+    }
+  })
 }
 
 fn summary(job: Commission, found: Suggestions) -> Text {
@@ -76,12 +101,15 @@ fn summary(job: Commission, found: Suggestions) -> Text {
     "{count.with_noun("line makes", "lines make")} the year."
   }
 
-  (words, rows) = (found.left_out.words, found.left_out.adjustments)
-  var left_out = List<Text>()
-  if words > 0 { left_out.push(words.with_noun("word", "words")) }
-  if rows > 0 { left_out.push(rows.with_noun("adjustment", "adjustments")) }
-  if left_out.size > 0 {
-    text.add(" Left out: {left_out.join(" and ")} with an unknown letter.")
+  left_out = found.left_out
+  var counts = List<Text>()
+  if left_out.words > 0 { counts.push(left_out.words.with_noun("word", "words")) }
+  if left_out.adjustments > 0 {
+    counts.push(left_out.adjustments.with_noun("adjustment", "adjustments"))
+  }
+
+  if counts.size > 0 {
+    text.add(" Left out: {counts.join(" and ")} with an unknown letter.")
   }
 
   text
@@ -89,9 +117,10 @@ fn summary(job: Commission, found: Suggestions) -> Text {
 
 fn suggestion(job: Commission, line: Commission, columns: Size) -> List<TextRow> {
   changed = List.filled_by(line.places.size, at => line.places[at].chosen != job.places[at].chosen)
-  is_other_row = line.adjustments.row_in_use != job.adjustments.row_in_use
-  changes =
-    (changed + [is_other_row]).count(is_changed => is_changed).with_noun("change", "changes")
+  has_other_adjustment = line.adjustments.row_in_use != job.adjustments.row_in_use
+  changes = (changed + [has_other_adjustment])
+    .count(is_changed => is_changed)
+    .with_noun("change", "changes")
 
   // The details are indented, unless that would part a total from its adjustment.
   label = "  {changes}  "
@@ -100,7 +129,7 @@ fn suggestion(job: Commission, line: Commission, columns: Size) -> List<TextRow>
   var rows = tui.wrap(marked_words(line, changed), columns)
   if job.adjustments.entered.size > 0 {
     indent = if is_indented { "  " } else { "" }
-    rows += wrapped(phrases.adjustment(line), marked(is_other_row), columns, indent)
+    rows += wrapped(phrases.adjustment(line), marked(has_other_adjustment), columns, indent)
   }
 
   if not is_indented { rows += wrapped(changes, muted, columns) }

@@ -175,7 +175,7 @@ fn check_change(before: App, key: Str, after: App) {
       == Commission { ..before.job, adjustments: after_list_key(list, before.adjustment_row, key) }
     expect after.form?.purpose == form_for_list_key(list, before.adjustment_row, key)
   } else if before.page is :suggestions(found) and key == "\r" {
-    expect after.job == found.lines[before.suggestion_row]
+    expect after.job == found.lines[before.selected_suggestion]
     expect model.approved_lines(before.job).has(after.job)
   } else if before.page is :values and key == "x" {
     expect after.job == Commission { ..before.job, values: after.job.values }
@@ -195,7 +195,7 @@ fn Desk.check_suggestions(edit self, found: Suggestions) {
     else => "│More than 100 lines make the year."
   })
 
-  expect @selected() == expected_suggestion(job, found.lines[@app.suggestion_row])
+  expect @selected() == expected_suggestion(job, found.lines[@app.selected_suggestion])
 }
 
 fn Desk.check_screen(edit self) {
