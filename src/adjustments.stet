@@ -1,5 +1,6 @@
 // The additions and subtractions that a verse may announce.
 import ./letters { Name, Spelling, ValueTable, knows_all, worth }
+import ./refusal { Refusal }
 
 pub table Sign | symbol: Str | noun: Str     | verb: Str {
   plus         | "+"         | "addition"    | "added"
@@ -89,22 +90,22 @@ pub spec fn is_protected(list: Adjustments, row: Int) -> Bool {
   row == 0 or (list.is_locked and row == list.row_in_use)
 }
 
-// Why a row can't be changed.
-pub table Protected | message: Str {
-  first_row         | "The first row can't be edited or removed."
-  locked            | "The adjustment is locked. To unlock it, press t and then l."
-}
-
-pub fn Adjustments.check_unlocked(self) {
-  if @is_locked { fail Protected.locked }
+// Fails if a lock keeps the row in use from being edited or swapped for another.
+pub fn Adjustments.check_row_in_use_unlocked(self) {
+  if @is_locked {
+    fail Refusal { message: "The adjustment is locked. To unlock it, press t and then l." }
+  }
 }
 
 // A lock protects only the row in use, so the others can still be edited.
 pub fn Adjustments.check_editable(self, row: Size) {
   claim fails == is_protected(self, row)
 
-  if row == 0 { fail Protected.first_row }
-  if row == @row_in_use { @check_unlocked() }
+  if row == 0 {
+    fail Refusal { message: "The first row can't be edited or removed." }
+  }
+
+  if row == @row_in_use { @check_row_in_use_unlocked() }
 }
 
 pub fn Adjustments.choose(edit self, row: Size) {
@@ -114,7 +115,7 @@ pub fn Adjustments.choose(edit self, row: Size) {
   claim fails == (old @is_locked and row != old @row_in_use)
   claim @row_in_use == if fails { old @row_in_use } else { row }
 
-  if row != @row_in_use { @check_unlocked() }
+  if row != @row_in_use { @check_row_in_use_unlocked() }
   @row_in_use = row
 }
 

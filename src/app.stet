@@ -3,6 +3,7 @@ import ./adjustments { keeps_locked }
 import ./commission { Commission }
 import ./form { Form, Purpose }
 import ./proof_sheet { SavedSheet }
+import ./refusal { Refusal }
 import ./suggestions { Suggestions }
 import ./wording { Spot, locked_words }
 
@@ -109,20 +110,20 @@ pub fn App.submit_form(edit self) {
 }
 
 pub fn App.edit_word(edit self, spot: Spot) {
-  wording.check_unlocked(@job.places, spot) catch locked { return @notify(locked.message()) }
+  wording.check_editable(@job.places, spot) catch refused { return @report(refused) }
   @open_form(:word(spot))
 }
 
 pub fn App.choose_word(edit self, spot: Spot) {
   claim locked_words(@job.places) == locked_words(old @job.places)
 
-  wording.choose(edit @job.places, spot) catch locked { @notify(locked.message()) }
+  wording.choose(edit @job.places, spot) catch refused { @report(refused) }
 }
 
 pub fn App.remove_word(edit self, spot: Spot) {
   claim locked_words(@job.places) == locked_words(old @job.places)
 
-  wording.remove(edit @job.places, spot) catch locked { @notify(locked.message()) }
+  wording.remove(edit @job.places, spot) catch refused { @report(refused) }
 }
 
 pub fn App.toggle_lock(edit self, at: Size) {
@@ -132,26 +133,26 @@ pub fn App.toggle_lock(edit self, at: Size) {
 
 // Edits the adjustment in use. With none, it adds one and uses it.
 pub fn App.state_adjustment(edit self) {
-  @job.adjustments.check_unlocked() catch reason { return @notify(reason.message) }
+  @job.adjustments.check_row_in_use_unlocked() catch refused { return @report(refused) }
   row = @job.adjustments.row_in_use
   @open_form(if row == 0 { :new_adjustment(is_used: true) } else { :adjustment(row) })
 }
 
 pub fn App.edit_adjustment(edit self, row: Size) {
-  @job.adjustments.check_editable(row) catch reason { return @notify(reason.message) }
+  @job.adjustments.check_editable(row) catch refused { return @report(refused) }
   @open_form(:adjustment(row))
 }
 
 pub fn App.use_adjustment(edit self, row: Size) {
   claim keeps_locked(old @job.adjustments, @job.adjustments)
 
-  @job.adjustments.choose(row) catch reason { @notify(reason.message) }
+  @job.adjustments.choose(row) catch refused { @report(refused) }
 }
 
 pub fn App.remove_adjustment(edit self, row: Size) {
   claim keeps_locked(old @job.adjustments, @job.adjustments)
 
-  @job.adjustments.remove(row) catch reason { @notify(reason.message) }
+  @job.adjustments.remove(row) catch refused { @report(refused) }
 }
 
 pub fn App.toggle_adjustment_lock(edit self) {
@@ -194,4 +195,4 @@ pub fn App.accept(edit self, line: Commission) {
   @page = :worksheet
 }
 
-fn App.notify(edit self, message: Str) { @notice = message }
+fn App.report(edit self, refused: Refusal) { @notice = refused.message }

@@ -1,10 +1,9 @@
 // The small forms in which something is typed, and what each does to the commission.
 import unicode
-import ./adjustments {
-  Adjustment, Adjustments, Amount, Number, Protected, Sign, is_protected, keeps_locked,
-}
+import ./adjustments { Adjustment, Adjustments, Amount, Number, Sign, is_protected, keeps_locked }
 import ./commission { Commission, Place, Word, Year }
 import ./letters { Name, Spelling, Value, ValueTable }
+import ./refusal { Refusal }
 import ./wording { Spot, is_locked_word, locked_words }
 
 pub type Purpose =
@@ -30,11 +29,6 @@ pub data Form {
   refusal: Refusal? = none,
   times_refused: Size = 0,
 }
-
-pub type Field = first | second
-
-// `field` is the one that's wrong, or the first if both are.
-pub data Refusal { field: Field, message: Text }
 
 // A form that changes something starts with what's there now.
 pub fn Form.new(purpose: Purpose, job: Commission) -> Form {
@@ -93,19 +87,19 @@ pub fn Form.typed_word(self) -> Word {
   claim if succeeds { result.letters == @typed_names() }
 
   spelling = Spelling.of(@typed_names())
-    else fail Refusal { field: :first, message: "A word needs at least one letter." }
+    else fail Refusal { message: "A word needs at least one letter." }
   Word { reading: unicode.trim(@second), letters: spelling }
 }
 
 fn check_is_new(place: Place, word: Word) {
   if place.words.any(other => other.is_same_as(word)) {
-    fail Refusal { field: :first, message: "That place already has this word." }
+    fail Refusal { message: "That place already has this word." }
   }
 }
 
 fn parse_year(typed: Str) -> Year {
   if unicode.trim(typed).to_int() is some(number) and Year.of(number) is some(year) { return year }
-  fail Refusal { field: :first, message: "The year has to be a whole number from 1 to 9999." }
+  fail Refusal { message: "The year has to be a whole number from 1 to 9999." }
 }
 
 fn split_sign(field: Str) -> (Sign?, List<Name>) {
@@ -119,10 +113,7 @@ fn starts_with_digit(names: [Name]) -> Bool {
   names.first()?.char_list().first() is some(char) and unicode.is_digit(char)
 }
 
-const bad_number = Refusal {
-  field: :first,
-  message: "The amount has to be a whole number from -9999 to +9999.",
-}
+const bad_number = Refusal { message: "The amount has to be a whole number from -9999 to +9999." }
 
 // An empty amount, or 0, means that there's no adjustment.
 fn parse_amount(field: Str) -> Amount? {
@@ -147,10 +138,7 @@ fn parse_amount(field: Str) -> Amount? {
     return :spelled(given, spelling)
   }
 
-  fail Refusal {
-    field: :first,
-    message: "The amount has to be a number, or + or - and then letters.",
-  }
+  fail Refusal { message: "The amount has to be a number, or + or - and then letters." }
 }
 
 // As with a word's letters, the amount is only read if she has changed it.
@@ -173,13 +161,13 @@ pub fn Form.typed_adjustment(self) -> Adjustment? {
 
 fn check_is_unlisted(list: Adjustments, typed: Adjustment) {
   if list.entered.any(other => other.is_same_as(typed)) {
-    fail Refusal { field: :first, message: "You already have this adjustment." }
+    fail Refusal { message: "You already have this adjustment." }
   }
 }
 
 fn Form.add_adjustment(self, edit list: Adjustments, is_used: Bool) {
   typed = @typed_adjustment() else return
-  if is_used { list.check_unlocked() }
+  if is_used { list.check_row_in_use_unlocked() }
   check_is_unlisted(list, typed)
   list.entered.push(typed)
   if is_used { list.row_in_use = list.entered.size }
@@ -194,10 +182,9 @@ fn Form.edit_adjustment(self, edit list: Adjustments, row: Size) {
 
 // The name can't be another letter's, since that one's value would be lost.
 fn Form.typed_letter(self, values: ValueTable) -> (Name, Value) {
-  [name] = @typed_names()
-    else fail Refusal { field: :first, message: "A letter's name is one word." }
+  [name] = @typed_names() else fail Refusal { message: "A letter's name is one word." }
   if values.has(name) and @purpose != :letter(name) {
-    fail Refusal { field: :first, message: "The table already has {name}." }
+    fail Refusal { message: "The table already has {name}." }
   }
 
   if unicode.trim(@second).to_int() is some(number) and Value.of(number) is some(value) {
@@ -356,9 +343,7 @@ pub fn Form.apply(self, edit job: Commission) {
       job.places[at].words.push(word)
     }
     :word(spot) => {
-      wording.check_unlocked(job.places, spot) catch locked {
-        fail Refusal { field: :first, message: locked.message() }
-      }
+      wording.check_editable(job.places, spot)
 
       // A saved commission may have repeats, and she can leave one as it is.
       word = @typed_word()
@@ -370,15 +355,8 @@ pub fn Form.apply(self, edit job: Commission) {
       job.year = parse_year(@first)
       job.client = unicode.trim(@second)
     }
-    :new_adjustment(is_used) => @add_adjustment(
-      edit job.adjustments,
-      is_used,
-    ) catch Protected(reason) {
-      fail Refusal { field: :first, message: reason.message }
-    }
-    :adjustment(row) => @edit_adjustment(edit job.adjustments, row) catch Protected(reason) {
-      fail Refusal { field: :first, message: reason.message }
-    }
+    :new_adjustment(is_used) => @add_adjustment(edit job.adjustments, is_used)
+    :adjustment(row) => @edit_adjustment(edit job.adjustments, row)
     :new_letter => {
       (name, value) = @typed_letter(job.values)
       job.values[name] = value

@@ -1,5 +1,6 @@
 // Finding and changing the words of a line.
 import ./commission { Place, Word }
+import ./refusal { Refusal }
 
 // Where a word is: its place in the line, and its position among that place's words.
 pub data Spot { place: Size, word: Size }
@@ -13,10 +14,6 @@ pub fn spots(places: [Place]) -> List<Spot> {
 
   all
 }
-
-pub data Locked { place: Size }
-
-pub fn Locked.message(self) -> Text { "Place {@place + 1} is locked. Press l to unlock it." }
 
 // The locked words of the line, in order. No edit but locking or unlocking may change these.
 pub spec fn locked_words(places: [Place]) -> [Word] {
@@ -34,12 +31,16 @@ pub spec fn differs_only_at(before: [Place], after: [Place], at: Int) -> Bool {
   }
 }
 
+fn locked_place(at: Size) -> Refusal {
+  Refusal { message: "Place {at + 1} is locked. Press l to unlock it." }
+}
+
 // A lock protects only the chosen word, so the alternatives of its place can still be edited.
-pub fn check_unlocked(places: [Place], spot: Spot) {
+pub fn check_editable(places: [Place], spot: Spot) {
   claim fails == is_locked_word(places, spot)
 
   place = places[spot.place]
-  if place.is_locked and spot.word == place.chosen { fail Locked { place: spot.place } }
+  if place.is_locked and spot.word == place.chosen { fail locked_place(spot.place) }
 }
 
 pub fn choose(edit places: List<Place>, spot: Spot) {
@@ -51,7 +52,7 @@ pub fn choose(edit places: List<Place>, spot: Spot) {
   claim if succeeds { places[spot.place].chosen == spot.word }
 
   edit place = places[spot.place]
-  if place.is_locked and spot.word != place.chosen { fail Locked { place: spot.place } }
+  if place.is_locked and spot.word != place.chosen { fail locked_place(spot.place) }
   place.chosen = spot.word
 }
 
@@ -73,7 +74,7 @@ pub fn remove(edit places: List<Place>, spot: Spot) {
       and if spot.word == before.chosen { after.chosen == 0 } else { after.word() == before.word() }
   }
 
-  check_unlocked(places, spot)
+  check_editable(places, spot)
   Place { words, chosen, is_locked } = places[spot.place]
   if words.size == 1 {
     places.remove(spot.place)

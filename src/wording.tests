@@ -18,8 +18,16 @@ test "removing the chosen word falls back to another, and then removes the place
 
 test "a locked word can't be replaced or removed, but its alternative can be removed" {
   var places = commission_of(none, ["!elif / be"]).places
-  expect choose(edit places, Spot { place: 0, word: 1 }) fails Locked { place: 0 }
-  expect remove(edit places, Spot { place: 0, word: 0 }) fails Locked { place: 0 }
+  expect choose(edit places, Spot { place: 0, word: 1 }) fails Refusal {
+    message: "Place 1 is locked. Press l to unlock it.",
+    ..,
+  }
+
+  expect remove(edit places, Spot { place: 0, word: 0 }) fails Refusal {
+    message: "Place 1 is locked. Press l to unlock it.",
+    ..,
+  }
+
   remove(edit places, Spot { place: 0, word: 1 })
   expect places == commission_of(none, ["!elif"]).places
 }
