@@ -1,10 +1,11 @@
 // The small forms in which something is typed, and what each does to the commission.
 import unicode
-import ./adjustments { Adjustment, Adjustments, Amount, Number, Sign, is_protected, keeps_locked }
+import ./adjustments { Adjustment, Adjustments, Amount, is_protected, keeps_locked }
 import ./commission { Commission, Place, Word, Year }
 import ./letters { Name, Spelling, Value, ValueTable }
 import ./refusal { Refusal }
 import ./wording { Spot, is_locked_word, locked_words }
+import ./amount_field { as_typed, number_in, parse_amount }
 
 pub type Purpose =
   | new_place(at: Size)
@@ -68,13 +69,6 @@ pub fn Form.new(purpose: Purpose, job: Commission) -> Form {
   }
 }
 
-fn as_typed(amount: Amount) -> Text {
-  match amount {
-    :number(number) => "{amount.sign().symbol}{number.abs()}"
-    :spelled(sign, names) => "{sign.symbol}{names.join(" ")}"
-  }
-}
-
 // A saved name may be one that can't be typed, such as "lam elif" from a hand edit of the file. So
 // the names are only read if she has changed them.
 fn Form.typed_names(self) -> List<Name> {
@@ -100,45 +94,6 @@ fn check_is_new(place: Place, word: Word) {
 fn parse_year(typed: Str) -> Year {
   if unicode.trim(typed).to_int() is some(number) and Year.of(number) is some(year) { return year }
   fail Refusal { message: "The year has to be a whole number from 1 to 9999." }
-}
-
-fn split_sign(field: Str) -> (Sign?, List<Name>) {
-  typed = letters.visible_form(field)
-  if typed.strip_prefix("+") is some(rest) { return (:plus, letters.parse_names(rest)) }
-  if typed.strip_prefix("-") is some(rest) { return (:minus, letters.parse_names(rest)) }
-  (none, letters.parse_names(typed))
-}
-
-fn starts_with_digit(names: [Name]) -> Bool {
-  names.first()?.char_list().first() is some(char) and unicode.is_digit(char)
-}
-
-const bad_number = Refusal { message: "The amount has to be a whole number from -9999 to +9999." }
-
-// An empty amount, or 0, means that there's no adjustment.
-fn parse_amount(field: Str) -> Amount? {
-  claim match number_in(field) {
-    some(0) => succeeds and result is none
-    some(number) => succeeds == (-9999 <= number <= 9999)
-      and if succeeds { result is some(:number(kept)) and kept == number }
-    none if unicode.trim(field).is_empty() => succeeds and result is none
-    none => succeeds == is_spelled(field)
-      and if succeeds {
-        result is some(:spelled(sign, names)) and split_sign(field) == (sign, names)
-      }
-  }
-
-  typed = unicode.trim(field)
-  if typed.is_empty() or typed.to_int() == 0 { return none }
-  if typed.to_int() is some(number) { return :number(Number.of(number) else fail bad_number) }
-
-  (sign, names) = split_sign(field)
-  if starts_with_digit(names) { fail bad_number }
-  if sign is some(given) and Spelling.of(names) is some(spelling) {
-    return :spelled(given, spelling)
-  }
-
-  fail Refusal { message: "The amount has to be a number, or + or - and then letters." }
 }
 
 // As with a word's letters, the amount is only read if she has changed it.
@@ -192,13 +147,6 @@ fn Form.typed_letter(self, values: ValueTable) -> (Name, Value) {
   }
 
   fail Refusal { field: :second, message: "The value has to be a whole number from 0 to 9999." }
-}
-
-spec fn number_in(field: Str) -> Int? { unicode.trim(field).to_int() }
-
-// The field has a sign, and then names that don't start like a number.
-spec fn is_spelled(field: Str) -> Bool {
-  split_sign(field) is (some(_), names) and names.size > 0 and not starts_with_digit(names)
 }
 
 spec fn changes_only_its_part(purpose: Purpose, before: Commission, after: Commission) -> Bool {
