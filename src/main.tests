@@ -4,6 +4,7 @@ import system { FakeDisk, FakeEnv, FakeLog, FakeStdin, FakeStdout }
 import tasks
 import time
 import unix { FakeTerminal }
+import ./issue_date { IssueDate }
 import ./keys { ctrl_c }
 import ./proof_sheet
 import ./samples { commission_of, conquest, stating }

@@ -17,10 +17,8 @@ pub fn load(folder: Path) -> Commission? {
   json.decode_strict<Commission>(saved)
 }
 
-// Fails if the folder isn't under its name.
-pub fn has_commission(folder: OwnFolder) -> Bool {
-  folder.check_in_place()
-  io.stat(OwnFile.commission.path_in(folder.path))?.kind == :file
+pub fn has_commission(folder: Path) -> Bool {
+  io.stat(OwnFile.commission.path_in(folder))?.kind == :file
 }
 
 pub fn save(folder: OwnFolder, job: Commission) { folder.save(:commission, encode(job)) }
