@@ -2,12 +2,10 @@
 // save goes through here.
 import io
 
-pub table OwnFile | file_name: Str {
-  commission      | "commission.json"
-  sheet           | "proof-sheet.txt"
-}
+pub type OwnFile = commission | sheet
 
-// The names are written out again because `io.save` follows no link whose name came from data.
+// The user may make either file a symbolic link. `io.save` refuses to follow one whose name was put
+// into the path from a variable, so each name is written in its path here.
 pub fn OwnFile.path_in(self, folder: Path) -> Path {
   match self {
     :commission => "{folder}/commission.json"
@@ -47,12 +45,14 @@ pub fn OwnFolder.save(self, file: OwnFile, contents: [u8]) {
   }
 
   @check_in_place()
+  path = file.path_in(@path)
+  name = "{path.name() else panic("the path ends in the file's name")}"
 
   // Saving through the open folder is safe even if its name is taken after that check. But only a
   // save by path can follow a link.
-  if @opened.stat(file.file_name)?.kind == :link {
-    io.save(file.path_in(@path), contents)
+  if @opened.stat(name)?.kind == :link {
+    io.save(path, contents)
   } else {
-    @opened.save(file.file_name, contents)
+    @opened.save(name, contents)
   }
 }
