@@ -2,8 +2,8 @@
 import ./adjustments { keeps_locked }
 import ./commission { Commission }
 import ./form { Form, Purpose }
-import ./proof_sheet { SavedSheet }
 import ./refusal { Refusal }
+import ./saved_sheet { SavedSheet }
 import ./suggestions { Suggestions }
 import ./wording { Spot, locked_words }
 

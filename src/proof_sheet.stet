@@ -1,13 +1,9 @@
 // The sheet that shows the client what each letter contributes.
-import unicode
+import ./columns { Row, aligned }
 import ./commission { Commission, Word, has_letter_total, is_countable, is_exact, line_worth }
-import ./direction
 import ./issue_date { IssueDate }
 import ./letters { ValueTable, knows_all, worth }
 import ./phrases
-
-// The cells of one line of the sheet.
-type Row = List<Text>
 
 const title_line = "CHRONOGRAM PROOF SHEET\n"
 const column_titles: Row = ["Word", "Letter", "Value", "Word total", "Running total"]
@@ -24,6 +20,9 @@ pub proof fn only_the_date_differs(job: Commission, first: IssueDate, second: Is
     and render(job, second) == "CHRONOGRAM PROOF SHEET\n{second.line()}\n{rest}"
 }
 
+// The sheet as the program saved it before sheets were dated.
+pub fn render_undated(job: Commission) -> Text { "{title_line}{body(job)}" }
+
 // All that's below the date, from the empty line on. It isn't given the date, so that can't change
 // a value, a total or a verdict.
 fn body(job: Commission) -> Text {
@@ -34,26 +33,6 @@ fn body(job: Commission) -> Text {
     aligned(conclusion(job), [:left, :left]),
   ]
   "\n" + sections.join("\n")
-}
-
-// A sheet as it is in the commission's folder.
-pub type SavedSheet = unreadable | contents(Frozen<List<u8>>)
-
-// A sheet is still that of the commission whichever day it bears, or if it's from before sheets
-// were dated.
-pub fn SavedSheet.is_out_of_date(self, job: Commission) -> Bool {
-  :contents(saved) = self else return true
-  current = match date_on(saved.value) {
-    some(issued) => render(job, issued)
-    none => "{title_line}{body(job)}"
-  }
-
-  saved.value != current.bytes
-}
-
-fn date_on(sheet: [u8]) -> IssueDate? {
-  second_line = try sheet.split('\n').get(1)
-  IssueDate.from_line(try second_line.utf8())
 }
 
 fn heading(job: Commission) -> List<Row> {
@@ -178,48 +157,6 @@ fn adjustment_rows(job: Commission) -> List<Row> {
   for edit row in rows { row[running_total_column] = "" }
   rows.insert(0, [])
   rows
-}
-
-// This lays rows out as `unicode.format_table` does, which wouldn't let the sheet's own direction
-// marks through.
-fn aligned(rows: [Row], alignments: [unicode.Align]) -> Text {
-  printed = rows.map(row => direction.keep_in_order(row.map(cell => printable(cell))))
-  widths = List.filled_by(alignments.size, column => {
-    printed.map(row => unicode.display_width(row.get(column) else "")).max() else 0
-  })
-
-  var text = ""
-  for row in printed {
-    // Padding is held back until a cell follows it, so that no line ends in any.
-    var padding = ""
-    for column, width in widths {
-      cell = row.get(column) else break
-      spare = " ".repeat(width - unicode.display_width(cell))
-      if alignments[column] is :right { padding += spare }
-      if not cell.is_empty() { text += replace(edit padding, "") + cell }
-      if alignments[column] is :left { padding += spare }
-      padding += "  "
-    }
-
-    text.push('\n')
-  }
-
-  text
-}
-
-// Pasted text may have tabs, line breaks or direction marks, which could make the sheet seem to say
-// something else. Any other control character is printed as U+FFFD.
-fn printable(cell: Str) -> Text {
-  var text = ""
-  for char in cell.chars {
-    is_unsafe = char.is_unsafe_to_print()
-    is_direction_mark = is_unsafe and unicode.is_default_ignorable(char)
-    if not is_direction_mark {
-      text.push_char(if char.is_space() { ' ' } else if is_unsafe { '\u{fffd}' } else { char })
-    }
-  }
-
-  text
 }
 
 // The rest of this file is for the claims.

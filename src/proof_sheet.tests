@@ -2,7 +2,7 @@ import ./adjustments { Amount, Number, Sign }
 import ./commission { Place, Year }
 import ./letters { Name, Value }
 import ./model
-import ./samples { commission_of, conquest, minus, ninth_of_march, plus, stating }
+import ./samples { commission_of, conquest, minus, ninth_of_march, plain_pieces, plus, stating }
 import ./bidi_model { LineDirection, unmarked }
 
 test "a whole sheet" {
@@ -34,26 +34,6 @@ test "a whole sheet" {
     Result      Exact, with a stated addition of 3
 
     """
-}
-
-fn saved_as(sheet: Str) -> SavedSheet { :contents(Frozen.of(copy sheet.bytes)) }
-
-test "a sheet is out of date for a change to its commission, and never for its date" (
-  issued: IssueDate,
-) {
-  dated = render(conquest(), issued)
-  for sheet in [dated, dated.replace("{issued.line()}\n", "")] {
-    expect not saved_as(sheet).is_out_of_date(conquest())
-    expect saved_as(sheet).is_out_of_date(Commission { ..conquest(), year: 858 })
-  }
-}
-
-test "a sheet with anything else in its date's place is out of date" {
-  line = "Issued 9 March 2027\n"
-  other =
-    each("\n", "Issued\n", "Result  Exact\n", "Issued 31 April 2027\n", "\n{line}", line + line)
-  expect saved_as(render(conquest(), ninth_of_march).replace(line, other))
-    .is_out_of_date(conquest())
 }
 
 fn cells(job: Commission) -> List<List<Text>> {
@@ -148,10 +128,6 @@ test "free text prints as it looks, wherever it is on the sheet" (choices: List<
   expect sheet_with(pasted).count(seen) == 4  // The reading is in the heading too.
 }
 
-// Latin, digits, punctuation, an Arabic vowel sign and comma, a Persian digit and a byte order
-// mark.
-const plain_pieces: List<Text> = ["â", "a b", "7", "!", "\u{64e}", "\u{60c}", "\u{6f4}", "\u{feff}"]
-
 // Arabic letters, words, a digit and a ligature, and then Hebrew and Old Turkic.
 const turning_pieces: List<Text> = [
   "\u{628}",
@@ -200,14 +176,6 @@ test "a sheet with no right-to-left text has no marks" (choices: [Choices; 5]) {
   for sheet in [sheet_of(choices, plain_pieces), sheet_with("sene \u{668}\u{665}\u{667}")] {
     expect sheet == unmarked(sheet)
   }
-}
-
-test "rows with no right-to-left text are laid out byte for byte as by format_table" (
-  drawn: List<[u8; 3]>,
-) {
-  pieces: List<Text> = plain_pieces + ["", " ", "a ", "字", "\x1b", "\u{2764}\u{fe0f}"]
-  rows = drawn.map(row => row[..].map(choice => pieces[choice % pieces.size]))
-  expect aligned(rows, [:left, :right, :left]) == unicode.format_table(rows, [:left, :right, :left])
 }
 
 type Values = List<Value> where 1 <= it.size <= 6

@@ -89,3 +89,16 @@ pub type SimilarWords = List<SimilarWord> where 1 <= it.size <= 5
 pub fn SimilarWord.word(self) -> Word {
   Word { reading: @reading.typed, letters: letters.parse_names(@letters.names) }
 }
+
+// Text that needs no direction marks: Latin, digits, punctuation, an Arabic vowel sign and comma, a
+// Persian digit and a byte order mark.
+pub const plain_pieces: List<Text> = [
+  "â",
+  "a b",
+  "7",
+  "!",
+  "\u{64e}",
+  "\u{60c}",
+  "\u{6f4}",
+  "\u{feff}",
+]

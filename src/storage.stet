@@ -5,7 +5,8 @@ import json
 import ./commission { Commission }
 import ./issue_date { IssueDate }
 import ./own_folder { OwnFile, OwnFolder }
-import ./proof_sheet { SavedSheet }
+import ./proof_sheet
+import ./saved_sheet { SavedSheet }
 
 // Returns none if the folder holds no commission yet. An unknown field is refused, because the next
 // save would drop it, and it may be a misspelled lock or adjustment.
