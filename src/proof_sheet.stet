@@ -2,12 +2,11 @@
 import ./columns { Row, aligned }
 import ./commission { Commission, Word, has_letter_total, is_countable, is_exact, line_worth }
 import ./issue_date { IssueDate }
-import ./letters { ValueTable, knows_all, worth }
+import ./letters { Name, ValueTable, knows_all, worth }
 import ./phrases
 
 const title_line = "CHRONOGRAM PROOF SHEET\n"
 const column_titles: Row = ["Word", "Letter", "Value", "Word total", "Running total"]
-const running_total_column = 4
 
 // A line that isn't exact gets a sheet too, which says so.
 pub fn render(job: Commission, issued: IssueDate) -> Text {
@@ -80,6 +79,10 @@ fn letter_rows(job: Commission) -> List<Row> {
       == job.places[..at].flat_map(place => place.words[place.chosen].letters)
     invariant value_column_sum(rows) == line_worth(job.values, job.places[..at])
 
+    // Each block has its own word's letters and worth. Saying so keeps the proof quick.
+    spec names = job.places[at].word().letters
+    prove letter_column(block) == names and value_column_sum(block) == worth(job.values, names)
+
     rows.push([])
     rows += block
   }
@@ -93,7 +96,7 @@ fn rows_by_word(job: Commission) -> List<List<Row>> {
   claim every at, place in job.places {
     word = place.words[place.chosen]
     earlier = job.places[..at]
-    spells_out(result[at], job.values, word)
+    spells_out(result[at], job.values, word.letters)
       and carries_on(
         result[at],
         job.values,
@@ -109,11 +112,12 @@ fn rows_by_word(job: Commission) -> List<List<Row>> {
   })
 }
 
-// A word's title is on the row of its first letter, and its total on the row of its last.
+// `carried` is the running total before the word.
 fn word_rows(values: ValueTable, word: Word, carried: Int?) -> List<Row> {
-  claim spells_out(result, values, word)
+  claim spells_out(result, values, word.letters)
   claim carries_on(result, values, word, carried is not none, carried else 0)
 
+  title = word.title()
   var rows = List<Row>(), running = carried
   for at, name in word.letters {
     invariant rows.size == at
@@ -123,18 +127,11 @@ fn word_rows(values: ValueTable, word: Word, carried: Int?) -> List<Row> {
       sum == (carried else 0) + worth(values, word.letters[..at])
     }
 
-    invariant every done, row in rows { is_row_of(row, values, word, done) }
+    invariant every done, row in rows { is_row_of(row, values, word.letters, done) }
 
     value = letters.sum_of(values, [name])
     running = if running is some(before) { value.map(known => before + known) } else { none }
-    is_last = at == word.letters.size - 1
-    rows.push([
-      if at == 0 { word.title() } else { "" },
-      name,
-      phrases.number(value),
-      if is_last { phrases.number(letters.sum_of(values, word.letters)) } else { "" },
-      phrases.number(running),
-    ])
+    rows.push(row_for_letter(values, title, word.letters, at, phrases.number(running)))
   }
 
   rows
@@ -146,17 +143,41 @@ fn adjustment_rows(job: Commission) -> List<Row> {
   claim if job.amount() is some(:spelled(sign, names)) {
     result.size > 1
       and result[0].is_empty()
-      and spells_out(result[1..], job.values, Word { letters: names })
+      and spells_out(result[1..], job.values, names)
       and result[1][0] == if sign is :plus { "(added)" } else { "(subtracted)" }
   } else {
     result.is_empty()
   }
 
   some(:spelled(sign, names)) = job.amount() else return []
-  var rows = word_rows(job.values, Word { reading: "({sign.verb})", letters: names }, none)
-  for edit row in rows { row[running_total_column] = "" }
-  rows.insert(0, [])
-  rows
+  title = "({sign.verb})"
+  [Row()] + List.filled_by(
+    names.size,
+    at => row_for_letter(job.values, title, names, at, running_total: ""),
+  )
+}
+
+// The row of one letter of a word or an adjustment. The first letter's has the title, and the last
+// letter's has the sum of them all.
+fn row_for_letter(
+  values: ValueTable,
+  title: Str,
+  names: [Name],
+  at: Size,
+  take running_total: Text,
+) -> Row {
+  claim is_row_of(result, values, names, at) and result[4] == running_total
+  claim if at == 0 { result[0] == title }
+
+  name = names[at]
+  is_last = at == names.size - 1
+  [
+    if at == 0 { title } else { "" },
+    name,
+    phrases.number(letters.sum_of(values, [name])),
+    if is_last { phrases.number(letters.sum_of(values, names)) } else { "" },
+    running_total,
+  ]
 }
 
 // The rest of this file is for the claims.
@@ -166,21 +187,21 @@ spec fn shows(cell: Str, is_known: Bool, number: Int) -> Bool {
   if is_known { cell.to_int() == number } else { cell == "?" }
 }
 
-// The row has this letter's name and value, and the word's total if it's the last letter.
-spec fn is_row_of(row: Row, values: ValueTable, word: Word, at: Int) -> Bool {
+// The row has this letter's name and value, and the letters' sum if it's the last letter.
+spec fn is_row_of(row: Row, values: ValueTable, names: [Name], at: Int) -> Bool {
   row.size == 5
-    and word.letters.get(at) is some(name)
+    and names.get(at) is some(name)
     and row[1] == name
     and shows(row[2], values.has(name), values.get(name) else 0)
-    and if at == word.letters.size - 1 {
-      shows(row[3], knows_all(values, word.letters), worth(values, word.letters))
+    and if at == names.size - 1 {
+      shows(row[3], knows_all(values, names), worth(values, names))
     } else {
       row[3] == ""
     }
 }
 
-spec fn spells_out(rows: [Row], values: ValueTable, word: Word) -> Bool {
-  rows.size == word.letters.size and every at, row in rows { is_row_of(row, values, word, at) }
+spec fn spells_out(rows: [Row], values: ValueTable, names: [Name]) -> Bool {
+  rows.size == names.size and every at, row in rows { is_row_of(row, values, names, at) }
 }
 
 // Each running total is `start` plus the letters so far, unless any of that is unknown.
