@@ -66,7 +66,7 @@ pub fn suggest(job: Commission) -> Suggestions {
   claim (fails Obstacle.no_year) == (job.places.size > 0 and job.year is none)
   claim if fails Obstacle.uncountable(at) {
     job.places.get(at) is some(place)
-      and every id in 0..place.words.size { not may_use(job.values, place, id) }
+      and every id in 0..place.words.size { not may_use_word(job.values, place, id) }
   }
 
   claim if fails Obstacle.uncountable_adjustment {
@@ -115,8 +115,8 @@ pub fn suggest(job: Commission) -> Suggestions {
 
   if job.places.is_empty() { fail Obstacle.no_words }
   year = job.year else fail Obstacle.no_year
-  word_slots = job.places.map(place => candidates(job.values, place))
-  prove are_slots_of(word_slots, job)
+  word_slots = job.places.map(place => word_candidates(job.values, place))
+  prove are_word_slots(word_slots, job)
   if word_slots.find_where(slot => slot.is_empty()) is some(at) { fail Obstacle.uncountable(at) }
 
   // The search takes no negative values, so each row and the goal are measured from the lowest row.
@@ -126,15 +126,15 @@ pub fn suggest(job: Commission) -> Suggestions {
 
   // The rows are the first slot, so the words' sums are worked out once for all of them.
   slots = [row_candidates(job, rows, lowest)] + word_slots
-  prove are_all_slots(slots, job, lowest)
+  prove are_line_slots(slots, job, lowest)
   prove every possible: Commission {
     if is_approved(possible, job) and has_total(possible) {
-      fits(slots, all_picks_of(slots, possible))
-        and cost_of(all_picks_of(slots, possible)) == rank(job, possible)
-        and total_of(all_picks_of(slots, possible)) - goal == excess(possible, year)
+      fits(slots, line_picks_of(slots, possible))
+        and cost_of(line_picks_of(slots, possible)) == rank(job, possible)
+        and total_of(line_picks_of(slots, possible)) - goal == excess(possible, year)
     }
   } by {
-    is_searched(slots, job, lowest, possible)
+    line_is_searched(slots, job, lowest, possible)
   }
 
   prove fits(slots, slots.map(slot => slot.first() else pick_of(slot, 0)))
@@ -200,8 +200,8 @@ fn row_cost(job: Commission, row: Size) -> Size {
   for_change + for_adjustment
 }
 
-fn candidates(values: ValueTable, place: Place) -> Slot {
-  claim is_slot_of(result, values, place)
+fn word_candidates(values: ValueTable, place: Place) -> Slot {
+  claim is_word_slot(result, values, place)
 
   var slot = List<Candidate>()
   for id, word in place.words {
@@ -217,7 +217,7 @@ fn candidates(values: ValueTable, place: Place) -> Slot {
 // The first pick is the row of the adjustments, and the rest are the words.
 fn with_picks(job: Commission, picks: Picks) -> Commission {
   proved require picks.size == job.places.size + 1 and stands_for_row(picks[0], job)
-  proved require every at, place in job.places { stands_for(picks[at + 1], job.values, place) }
+  proved require every at, place in job.places { stands_for_word(picks[at + 1], job.values, place) }
   claim is_approved(result, job) and is_countable(result.values, result.places)
   claim result.adjustments.row_in_use == picks[0].id
   claim line_worth(result.values, result.places) == total_of(picks) - picks[0].value
@@ -232,7 +232,7 @@ fn with_picks(job: Commission, picks: Picks) -> Commission {
 
 fn with_words(job: Commission, picks: [Candidate]) -> List<Place> {
   proved require picks.size == job.places.size
-  proved require every at, pick in picks { stands_for(pick, job.values, job.places[at]) }
+  proved require every at, pick in picks { stands_for_word(pick, job.values, job.places[at]) }
   claim has_approved_words(result, job) and is_countable(job.values, result)
   claim line_worth(job.values, result) == total_of(picks)
   claim words_changed(job, result) == cost_of(picks)
@@ -296,44 +296,44 @@ spec fn is_row_slot(slot: [Candidate], job: Commission, lowest: Int) -> Bool {
     }
 }
 
-spec fn may_use(values: ValueTable, place: Place, id: Int) -> Bool {
+spec fn may_use_word(values: ValueTable, place: Place, id: Int) -> Bool {
   0 <= id < place.words.size
     and (not place.is_locked or id == place.chosen)
     and knows_all(values, place.words[id].letters)
 }
 
-spec fn stands_for(candidate: Candidate, values: ValueTable, place: Place) -> Bool {
-  may_use(values, place, candidate.id)
+spec fn stands_for_word(candidate: Candidate, values: ValueTable, place: Place) -> Bool {
+  may_use_word(values, place, candidate.id)
     and candidate.cost == one_if(candidate.id != place.chosen)
     and candidate.value == worth(values, place.words[candidate.id].letters)
 }
 
-spec fn is_slot_of(slot: [Candidate], values: ValueTable, place: Place) -> Bool {
-  (every candidate in slot { stands_for(candidate, values, place) })
+spec fn is_word_slot(slot: [Candidate], values: ValueTable, place: Place) -> Bool {
+  (every candidate in slot { stands_for_word(candidate, values, place) })
     and every id in 0..place.words.size {
-      if may_use(values, place, id) {
+      if may_use_word(values, place, id) {
         any candidate in slot { candidate.id == id }
       }
     }
 }
 
-spec fn are_slots_of(slots: [Slot], job: Commission) -> Bool {
+spec fn are_word_slots(slots: [Slot], job: Commission) -> Bool {
   slots.size == job.places.size
-    and every at, slot in slots { is_slot_of(slot, job.values, job.places[at]) }
+    and every at, slot in slots { is_word_slot(slot, job.values, job.places[at]) }
 }
 
-spec fn are_all_slots(slots: [Slot], job: Commission, lowest: Int) -> Bool {
-  slots.size > 0 and is_row_slot(slots[0], job, lowest) and are_slots_of(slots[1..], job)
+spec fn are_line_slots(slots: [Slot], job: Commission, lowest: Int) -> Bool {
+  slots.size > 0 and is_row_slot(slots[0], job, lowest) and are_word_slots(slots[1..], job)
 }
 
 // The candidates for the row and the words that a line uses.
-spec fn all_picks_of(slots: [Slot], line: Commission) -> [Candidate] {
+spec fn line_picks_of(slots: [Slot], line: Commission) -> [Candidate] {
   if slots.is_empty() { return [] }
-  [pick_of(slots[0], line.adjustments.row_in_use)] + picks_of(slots[1..], line.places)
+  [pick_of(slots[0], line.adjustments.row_in_use)] + word_picks_of(slots[1..], line.places)
 }
 
 // The candidates for the words that these places use.
-spec fn picks_of(slots: [Slot], places: [Place]) -> [Candidate] {
+spec fn word_picks_of(slots: [Slot], places: [Place]) -> [Candidate] {
   range_list(0, min(slots.size, places.size)).map(at => pick_of(slots[at], places[at].chosen))
 }
 
@@ -341,7 +341,7 @@ spec fn pick_of(slot: [Candidate], id: Int) -> Candidate {
   slot.first_where(candidate => candidate.id == id) else Candidate { id: 0, value: 0, cost: 0 }
 }
 
-proof fn totals_agree(values: ValueTable, places: [Place], picks: [Candidate]) {
+proof fn word_totals_agree(values: ValueTable, places: [Place], picks: [Candidate]) {
   require picks.size == places.size
   require every at, place in places {
     picks[at].value == worth(values, place.words[place.chosen].letters)
@@ -350,7 +350,7 @@ proof fn totals_agree(values: ValueTable, places: [Place], picks: [Candidate]) {
   claim line_worth(values, places) == total_of(picks)
 }
 
-proof fn changes_agree(job: Commission, line: Commission, picks: [Candidate]) {
+proof fn word_changes_agree(job: Commission, line: Commission, picks: [Candidate]) {
   require picks.size == job.places.size and picks.size == line.places.size
   require every at, pick in picks {
     pick.cost == one_if(line.places[at].chosen != job.places[at].chosen)
@@ -360,24 +360,24 @@ proof fn changes_agree(job: Commission, line: Commission, picks: [Candidate]) {
 }
 
 // Each line that the calligrapher would accept is one of the combinations that the search covers.
-proof fn is_searched(slots: [Slot], job: Commission, lowest: Int, line: Commission) {
-  require are_all_slots(slots, job, lowest) and is_approved(line, job) and has_total(line)
-  claim fits(slots, all_picks_of(slots, line))
-  claim total_of(all_picks_of(slots, line)) == excess(line, lowest)
-  claim cost_of(all_picks_of(slots, line)) == rank(job, line)
+proof fn line_is_searched(slots: [Slot], job: Commission, lowest: Int, line: Commission) {
+  require are_line_slots(slots, job, lowest) and is_approved(line, job) and has_total(line)
+  claim fits(slots, line_picks_of(slots, line))
+  claim total_of(line_picks_of(slots, line)) == excess(line, lowest)
+  claim cost_of(line_picks_of(slots, line)) == rank(job, line)
 
   words_are_searched(slots[1..], job, line)
 }
 
 proof fn words_are_searched(slots: [Slot], job: Commission, line: Commission) {
-  require are_slots_of(slots, job)
+  require are_word_slots(slots, job)
     and is_approved(line, job)
     and is_countable(line.values, line.places)
-  claim fits(slots, picks_of(slots, line.places))
-  claim total_of(picks_of(slots, line.places)) == line_worth(line.values, line.places)
-  claim cost_of(picks_of(slots, line.places)) == words_changed(job, line.places)
+  claim fits(slots, word_picks_of(slots, line.places))
+  claim total_of(word_picks_of(slots, line.places)) == line_worth(line.values, line.places)
+  claim cost_of(word_picks_of(slots, line.places)) == words_changed(job, line.places)
 
-  spec picks = picks_of(slots, line.places)
-  changes_agree(job, line, picks)
-  totals_agree(line.values, line.places, picks)
+  spec picks = word_picks_of(slots, line.places)
+  word_changes_agree(job, line, picks)
+  word_totals_agree(line.values, line.places, picks)
 }
