@@ -1,4 +1,6 @@
 // Finds lines that make the year from the calligrapher's own alternatives and adjustments.
+part suggestions_proofs
+
 import ./adjustments { Adjustments, effect, is_known, keeps_locked }
 import ./commission { Commission, Place, excess, has_total, is_countable, is_exact, line_worth }
 import ./letters { ValueTable, knows_all, worth }
@@ -33,6 +35,12 @@ spec fn has_approved_words(places: [Place], job: Commission) -> Bool {
       and places[at].is_locked == place.is_locked
       and (not place.is_locked or places[at].chosen == place.chosen)
   }
+}
+
+spec fn may_use_word(values: ValueTable, place: Place, id: Int) -> Bool {
+  0 <= id < place.words.size
+    and (not place.is_locked or id == place.chosen)
+    and knows_all(values, place.words[id].letters)
 }
 
 spec fn one_if(condition: Bool) -> Int {
@@ -116,7 +124,6 @@ pub fn suggest(job: Commission) -> Suggestions {
   if job.places.is_empty() { fail Obstacle.no_words }
   year = job.year else fail Obstacle.no_year
   word_slots = job.places.map(place => word_candidates(job.values, place))
-  prove are_word_slots(word_slots, job)
   if word_slots.find_where(slot => slot.is_empty()) is some(at) { fail Obstacle.uncountable(at) }
 
   // The search takes no negative values, so each row and the goal are measured from the lowest row.
@@ -126,41 +133,15 @@ pub fn suggest(job: Commission) -> Suggestions {
 
   // The rows are the first slot, so the words' sums are worked out once for all of them.
   slots = [row_candidates(job, rows, lowest)] + word_slots
-  prove are_line_slots(slots, job, lowest)
-  prove every possible: Commission {
-    if is_approved(possible, job) and has_total(possible) {
-      fits(slots, line_picks_of(slots, possible))
-        and cost_of(line_picks_of(slots, possible)) == rank(job, possible)
-        and total_of(line_picks_of(slots, possible)) - goal == excess(possible, year)
-    }
-  } by {
-    line_is_searched(slots, job, lowest, possible)
-  }
-
-  prove fits(slots, slots.map(slot => slot.first() else pick_of(slot, 0)))
   ways = match search.find(slots, goal, max_listed + 1) {
     :exact(found) | :nearest(found) => found
   }
 
   lines = ways.first_items(max_listed).map(picks => with_picks(job, picks))
-  prove ways.size > 0
-  prove every at, line in lines { rank(job, line) == cost_of(ways[at]) }
-  prove every at, line in lines {
-    line_worth(line.values, line.places) == total_of(ways[at]) - ways[at][0].value
-  }
 
-  prove every way in ways { row_effect(job, way[0].id) == way[0].value + lowest }
-
-  // So each line misses the year by just as much as its way misses the goal.
-  prove every at, line in lines { excess(line, year) == total_of(ways[at]) - goal }
-
-  // The search's order is the order in which she prizes lines.
-  prove every line: Commission {
-    every other: Commission {
-      is_as_prized(line, other, job) == (rank(job, line) <= rank(job, other))
-    }
-  }
-
+  proof every_line_is_searched(slots, job, lowest, year)
+  proof lines_match_ways(lines, ways, slots, job, lowest, year)
+  proof cheaper_is_more_prized(lines, ways, job)
   Suggestions { lines, has_more: ways.size > max_listed, left_out: count_left_out(job) }
 }
 
@@ -247,137 +228,4 @@ fn count_left_out(job: Commission) -> LeftOut {
     words: open_words.count(word => letters.sum_of(job.values, word.letters) is none),
     adjustments: if job.adjustments.is_locked { 0 } else { unknown },
   }
-}
-
-// The rest of this file is for the proofs.
-
-spec fn may_use_row(job: Commission, row: Size) -> Bool {
-  row <= job.adjustments.entered.size
-    and (not job.adjustments.is_locked or row == job.adjustments.row_in_use)
-    and is_known(job.values, job.adjustments.at_row(row)?.amount)
-}
-
-spec fn row_effect(job: Commission, row: Size) -> Int {
-  effect(job.values, job.adjustments.at_row(row)?.amount)
-}
-
-spec fn are_usable_rows(rows: [UsableRow], job: Commission) -> Bool {
-  (every usable in rows {
-    may_use_row(job, usable.row) and usable.added == row_effect(job, usable.row)
-  })
-    and every row in 0..job.adjustments.entered.size + 1 {
-      if may_use_row(job, row) {
-        any usable in rows { usable.row == row }
-      }
-    }
-}
-
-spec fn row_rank(job: Commission, row: Int) -> Int {
-  one_if(row != job.adjustments.row_in_use) + if row == 0 { 0 } else { job.places.size + 2 }
-}
-
-// What the search counts as the line's cost.
-spec fn rank(job: Commission, line: Commission) -> Int {
-  row_rank(job, line.adjustments.row_in_use) + words_changed(job, line.places)
-}
-
-spec fn stands_for_row(candidate: Candidate, job: Commission) -> Bool {
-  may_use_row(job, candidate.id) and candidate.cost == row_rank(job, candidate.id)
-}
-
-spec fn is_row_slot(slot: [Candidate], job: Commission, lowest: Int) -> Bool {
-  (every candidate in slot {
-    stands_for_row(candidate, job) and candidate.value == row_effect(job, candidate.id) - lowest
-  })
-    and every row in 0..job.adjustments.entered.size + 1 {
-      if may_use_row(job, row) {
-        any candidate in slot { candidate.id == row }
-      }
-    }
-}
-
-spec fn may_use_word(values: ValueTable, place: Place, id: Int) -> Bool {
-  0 <= id < place.words.size
-    and (not place.is_locked or id == place.chosen)
-    and knows_all(values, place.words[id].letters)
-}
-
-spec fn stands_for_word(candidate: Candidate, values: ValueTable, place: Place) -> Bool {
-  may_use_word(values, place, candidate.id)
-    and candidate.cost == one_if(candidate.id != place.chosen)
-    and candidate.value == worth(values, place.words[candidate.id].letters)
-}
-
-spec fn is_word_slot(slot: [Candidate], values: ValueTable, place: Place) -> Bool {
-  (every candidate in slot { stands_for_word(candidate, values, place) })
-    and every id in 0..place.words.size {
-      if may_use_word(values, place, id) {
-        any candidate in slot { candidate.id == id }
-      }
-    }
-}
-
-spec fn are_word_slots(slots: [Slot], job: Commission) -> Bool {
-  slots.size == job.places.size
-    and every at, slot in slots { is_word_slot(slot, job.values, job.places[at]) }
-}
-
-spec fn are_line_slots(slots: [Slot], job: Commission, lowest: Int) -> Bool {
-  slots.size > 0 and is_row_slot(slots[0], job, lowest) and are_word_slots(slots[1..], job)
-}
-
-// The candidates for the row and the words that a line uses.
-spec fn line_picks_of(slots: [Slot], line: Commission) -> [Candidate] {
-  if slots.is_empty() { return [] }
-  [pick_of(slots[0], line.adjustments.row_in_use)] + word_picks_of(slots[1..], line.places)
-}
-
-// The candidates for the words that these places use.
-spec fn word_picks_of(slots: [Slot], places: [Place]) -> [Candidate] {
-  range_list(0, min(slots.size, places.size)).map(at => pick_of(slots[at], places[at].chosen))
-}
-
-spec fn pick_of(slot: [Candidate], id: Int) -> Candidate {
-  slot.first_where(candidate => candidate.id == id) else Candidate { id: 0, value: 0, cost: 0 }
-}
-
-proof fn word_totals_agree(values: ValueTable, places: [Place], picks: [Candidate]) {
-  require picks.size == places.size
-  require every at, place in places {
-    picks[at].value == worth(values, place.words[place.chosen].letters)
-  }
-
-  claim line_worth(values, places) == total_of(picks)
-}
-
-proof fn word_changes_agree(job: Commission, line: Commission, picks: [Candidate]) {
-  require picks.size == job.places.size and picks.size == line.places.size
-  require every at, pick in picks {
-    pick.cost == one_if(line.places[at].chosen != job.places[at].chosen)
-  }
-
-  claim words_changed(job, line.places) == cost_of(picks)
-}
-
-// Each line that the calligrapher would accept is one of the combinations that the search covers.
-proof fn line_is_searched(slots: [Slot], job: Commission, lowest: Int, line: Commission) {
-  require are_line_slots(slots, job, lowest) and is_approved(line, job) and has_total(line)
-  claim fits(slots, line_picks_of(slots, line))
-  claim total_of(line_picks_of(slots, line)) == excess(line, lowest)
-  claim cost_of(line_picks_of(slots, line)) == rank(job, line)
-
-  words_are_searched(slots[1..], job, line)
-}
-
-proof fn words_are_searched(slots: [Slot], job: Commission, line: Commission) {
-  require are_word_slots(slots, job)
-    and is_approved(line, job)
-    and is_countable(line.values, line.places)
-  claim fits(slots, word_picks_of(slots, line.places))
-  claim total_of(word_picks_of(slots, line.places)) == line_worth(line.values, line.places)
-  claim cost_of(word_picks_of(slots, line.places)) == words_changed(job, line.places)
-
-  spec picks = word_picks_of(slots, line.places)
-  word_changes_agree(job, line, picks)
-  word_totals_agree(line.values, line.places, picks)
 }
