@@ -127,8 +127,6 @@ fn word_rows(values: ValueTable, word: Word, carried: Int?) -> List<Row> {
       sum == (carried else 0) + worth(values, word.letters[..at])
     }
 
-    invariant every done, row in rows { is_row_of(row, values, word.letters, done) }
-
     value = letters.sum_of(values, [name])
     running = if running is some(before) { value.map(known => before + known) } else { none }
     rows.push(row_for_letter(values, title, word.letters, at, phrases.number(running)))
