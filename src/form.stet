@@ -3,11 +3,11 @@ part forms/word, forms/year, forms/adjustment, forms/letter
 
 import unicode
 import ./adjustments { Adjustment, Adjustments, Amount, is_protected, keeps_locked }
+import ./amount_field { as_typed, number_in, parse_amount }
 import ./commission { Commission, Place, Word, Year }
 import ./letters { Name, Spelling, Value, ValueTable }
 import ./refusal { Refusal }
 import ./wording { Spot, is_locked_word, locked_words }
-import ./amount_field { as_typed, number_in, parse_amount }
 
 pub type Purpose =
   | new_place(at: Size)

@@ -1,5 +1,5 @@
-// How the screen's rows are shared out. It's a stack of bands, and the one list of those is both
-// drawn and measured.
+// How the screen's rows are shared out. The screen is a stack of bands, and the one list of those
+// is both drawn and measured.
 part of view
 
 type Band = heading | panel | texts(TextBand) | keys
@@ -100,8 +100,9 @@ fn draw_screen(edit app: App) {
   }
 }
 
-// "Not saved" always gets a row, but the rest of its reason gets only what the bands leave. A
-// warning or a notice counts even while it's absent, so the reason doesn't jump when one appears.
+// "Not saved" always gets a row, but the rest of its reason gets only what the bands leave. Room is
+// kept for the sheet's warning and for one row of a notice even while they're absent, so that the
+// reason keeps its height as they come and go.
 fn save_failure_rows(app: App, stack: [Band], columns: Size, rows: Size) -> Size {
   failure = app.save_failure else return 0
   if rows == 0 { return 0 }
