@@ -65,7 +65,7 @@ These are the ones that neither SPEC.md nor README.md gives.
 
 ### The saved commission
 - A change is saved within a moment, and again at any exit. If saving fails, the screen says so and it's tried again. If it still fails at the exit, the commission is printed, and the exit code is 1.
-- With no change, a saved commission or a folder that has gone is noticed only at the exit. Any file under the name commission.json counts as still there, so a hand edit isn't overwritten then.
+- At an exit with no change, any file under the name commission.json counts as the commission, so a hand edit isn't overwritten then.
 - One window at a time can have a commission open.
 - `--table-from` is refused for a commission that already exists.
 - A commission.json that's damaged, or has an unknown field, is refused and left as it is.
